@@ -1,0 +1,29 @@
+// How a fruit swells into its mold.
+//
+// Every fruit has the same plan, which is drawn in a ball of radius 1. A Form carries each point
+// of the plan to its place in the mold and back, so whatever is in the plan bends to fit.
+import ./mold { Mold, soft_max }
+import ./vector { Vector }
+
+// Ripeness goes from 0, for a small round fruit, to 1, for one that fills its mold.
+pub data Form { mold: Mold, ripeness: F64 = 1.0 }
+
+// The radius that the fruit would have if no wall held it back.
+pub fn Form.free_radius(self) -> F64 { 26.0 + @ripeness * (90.0 + 110.0 * @ripeness * @ripeness) }
+
+// How far out a point is: 0 at the fruit's heart, and 1 on its skin.
+pub fn Form.level(self, point: Vector) -> F64 { @gauge(@mold.straighten(point)) }
+
+pub fn Form.to_plan(self, point: Vector) -> Vector {
+  straight = @mold.straighten(point)
+  straight.times(@gauge(straight) / max(straight.length(), 1e-9))
+}
+
+pub fn Form.from_plan(self, place: Vector) -> Vector {
+  @mold.bend(place.times(place.length() / max(@gauge(place), 1e-12)))
+}
+
+// The skin is at the free radius or at the wall, whichever comes first.
+fn Form.gauge(self, straight: Vector) -> F64 {
+  soft_max(@mold.gauge(straight), straight.length() / @free_radius())
+}
