@@ -1,0 +1,60 @@
+// The plan that every fruit shares, drawn in a ball of radius 1. The stem is on the z axis, and
+// three lobes stand round it, each with a hollow chamber.
+import ./ball { Ball }
+import ./form { Form }
+import ./vector { Vector }
+
+// The flesh ends at this level, and the rind goes from there to 1.
+pub const rind_level = 0.88
+
+pub const lobes = [Vector(0.0, -1.0, 0.0), Vector(0.866, 0.5, 0.0), Vector(-0.866, 0.5, 0.0)]
+
+pub type Layer = air | rind | flesh | chamber(Size)
+
+pub fn layer_at(place: Vector) -> Layer {
+  level = place.length()
+  if level > 1.0 { return :air }
+  if level > rind_level { return :rind }
+  inside = in_lobe(place)
+  if inside.chamber_level() < 1.0 { :chamber(inside.lobe) } else { :flesh }
+}
+
+// A place as its own lobe sees it: `out` from the stem's axis, to one `side`, and `along` the axis.
+pub data LobePlace { lobe: Size, out: F64, side: F64, along: F64 }
+
+pub fn in_lobe(place: Vector) -> LobePlace {
+  upper = if place.x > 0.0 { 1 } else { 2 }
+  lobe = if place.dot(lobes[upper]) > place.dot(lobes[0]) { upper } else { 0 }
+  LobePlace { lobe, out: place.dot(lobes[lobe]), side: lobes[lobe].cross(place).z, along: place.z }
+}
+
+// This is 0 in the middle of the lobe's chamber, and 1 on its wall. The chamber is like an almond
+// that points at the fruit's heart.
+pub fn LobePlace.chamber_level(self) -> F64 {
+  out = (@out - 0.25) / 0.18
+  width = 0.066 * (1.0 + 0.55 * out.clamp(-1.0, 1.0))
+  Vector(out, @side / width, @along / 0.52).length()
+}
+
+const probe_margin = 1.0
+
+// Tries 27 points, in the middle of the ball and a little beyond it on every side.
+pub fn is_in_flesh(form: Form, ball: Ball) -> Bool {
+  (center, radius) = (ball.center.point(), ball.radius_mm() + probe_margin)
+  probes.all(probe => layer_at(form.to_plan(center.plus(probe.times(radius)))) == :flesh)
+}
+
+const probes = List.filled_by(27, i => {
+  corner = Vector(F64(i % 3 - 1), F64(i / 3 % 3 - 1), F64(i / 9 - 1))
+  corner.times(1.0 / max(corner.length(), 1.0))
+})
+
+expect layer_at(Vector {}) == :flesh
+expect layer_at(Vector(0.0, -0.25, 0.0)) == :chamber(0)
+expect layer_at(Vector(0.2, 0.12, 0.3)) == :chamber(1)
+expect layer_at(Vector(-0.2, 0.12, -0.3)) == :chamber(2)
+expect layer_at(Vector(0.0, 0.25, 0.0)) == :flesh
+expect layer_at(Vector(0.0, 0.0, 0.9)) == :rind
+expect layer_at(Vector(0.8, 0.8, 0.0)) == :air
+expect is_in_flesh(Form { mold: :box }, Ball.around(Vector(0.0, 70.0, 0.0), 5.0))
+expect not is_in_flesh(Form { mold: :box }, Ball.around(Vector(0.0, 75.0, 0.0), 5.0))
