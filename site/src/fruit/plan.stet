@@ -9,6 +9,10 @@ pub const rind_level = 0.88
 
 pub const lobes = [Vector(0.0, -1.0, 0.0), Vector(0.866, 0.5, 0.0), Vector(-0.866, 0.5, 0.0)]
 
+// How far a chamber's middle is from the axis, and how far it reaches out, sideways and along.
+const chamber_middle = 0.25
+const chamber_size = Vector(0.18, 0.076, 0.52)
+
 pub type Layer = air | rind | flesh | chamber(Size)
 
 pub fn layer_at(place: Vector) -> Layer {
@@ -31,19 +35,35 @@ pub fn in_lobe(place: Vector) -> LobePlace {
 // This is 0 in the middle of the lobe's chamber, and 1 on its wall. The chamber is like an almond
 // that points at the fruit's heart.
 pub fn LobePlace.chamber_level(self) -> F64 {
-  out = (@out - 0.25) / 0.18
-  width = 0.066 * (1.0 + 0.55 * out.clamp(-1.0, 1.0))
-  Vector(out, @side / width, @along / 0.52).length()
+  out = (@out - chamber_middle) / chamber_size.x
+  width = 0.87 * chamber_size.y * (1.0 + 0.55 * out.clamp(-1.0, 1.0))
+  Vector(out, @side / width, @along / chamber_size.z).length()
 }
 
-const probe_margin = 1.0
-
-// Tries 27 points, in the middle of the ball and a little beyond it on every side.
-pub fn is_in_flesh(form: Form, ball: Ball) -> Bool {
-  (center, radius) = (ball.center.point(), ball.radius_mm() + probe_margin)
-  probes.all(probe => layer_at(form.to_plan(center.plus(probe.times(radius)))) == :flesh)
+// The distance to a box round the lobe's chamber.
+fn LobePlace.chamber_clearance(self) -> F64 {
+  past = Vector((@out - chamber_middle).abs(), @side.abs(), @along.abs()).minus(chamber_size)
+  Vector(max(past.x, 0.0), max(past.y, 0.0), max(past.z, 0.0)).length()
 }
 
+// A chamber's edge is thin enough to slip between two probes. So it has to be farther from the
+// ball's center than any probe is.
+pub fn avoids_chambers(form: Form, ball: Ball) -> Bool {
+  center = form.to_plan(ball.center.point())
+  clearance = in_lobe(center).chamber_clearance()
+  probes.all(direction => probe(form, ball, direction).distance(center) < clearance)
+}
+
+pub fn is_under_rind(form: Form, ball: Ball) -> Bool {
+  probes.all(direction => probe(form, ball, direction).length() < rind_level)
+}
+
+// The place in the plan of a point that's a millimeter beyond the ball.
+fn probe(form: Form, ball: Ball, direction: Vector) -> Vector {
+  form.to_plan(ball.center.point().plus(direction.times(ball.radius_mm() + 1.0)))
+}
+
+// These are the middle, and the ways to a cube's faces, edges and corners.
 const probes = List.filled_by(27, i => {
   corner = Vector(F64(i % 3 - 1), F64(i / 3 % 3 - 1), F64(i / 9 - 1))
   corner.times(1.0 / max(corner.length(), 1.0))
@@ -56,5 +76,7 @@ expect layer_at(Vector(-0.2, 0.12, -0.3)) == :chamber(2)
 expect layer_at(Vector(0.0, 0.25, 0.0)) == :flesh
 expect layer_at(Vector(0.0, 0.0, 0.9)) == :rind
 expect layer_at(Vector(0.8, 0.8, 0.0)) == :air
-expect is_in_flesh(Form { mold: :box }, Ball.around(Vector(0.0, 70.0, 0.0), 5.0))
-expect not is_in_flesh(Form { mold: :box }, Ball.around(Vector(0.0, 75.0, 0.0), 5.0))
+expect is_under_rind(Form { mold: :box }, Ball.around(Vector(0.0, 70.0, 0.0), 5.0))
+expect not is_under_rind(Form { mold: :box }, Ball.around(Vector(0.0, 75.0, 0.0), 5.0))
+expect avoids_chambers(Form { mold: :box }, Ball.around(Vector(0.0, -46.0, 0.0), 5.0))
+expect not avoids_chambers(Form { mold: :box }, Ball.around(Vector(0.0, -42.0, 0.0), 5.0))

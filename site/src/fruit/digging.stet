@@ -1,0 +1,104 @@
+// How the grub chooses its way. It bores in through the rind, and then eats along one random arc
+// after another, backing up when it's cornered.
+import math { tau }
+import random { Rng }
+import ./ball { Ball }
+import ./form { Form }
+import ./plan { avoids_chambers, is_under_rind }
+import ./tunnel { Tunnel, entry_beads }
+import ./vector { Vector }
+
+pub const bead_spacing = 2.0
+pub const bead_count = 160  // This leaves out the den.
+const bead_radius = 5.0
+const den_radius = 13.0
+const arc_beads = 8
+const most_arcs = 1200
+const most_starts = 400
+
+// The tunnel keeps this far from its own earlier turns, so that it never forks or has a shortcut.
+const wall_thickness = 4.0
+
+data Bite { ball: Ball, heading: Vector }
+type Dig { form: Form, pockets: [Ball], bites: List<Bite> = [] }
+
+pub fn dig(form: Form, pockets: [Ball], edit rng: Rng) -> Tunnel? {
+  claim if result is some(dug) { dug.pockets == pockets and identical(dug.form, form) }
+
+  for _ in 0..most_starts {
+    beads = propose(form, pockets, edit rng) else continue
+    if Tunnel.checked(form, pockets, beads) is some(dug) { return dug }
+  }
+
+  none
+}
+
+fn propose(form: Form, pockets: [Ball], edit rng: Rng) -> List<Ball>? {
+  var attempt = Dig { form, pockets }
+  if not attempt.bore_in(edit rng) { return none }
+  for arc in 1..=most_arcs {
+    if attempt.bites.size < bead_count {
+      attempt.try_arc(edit rng)
+    } else if attempt.bite(Vector {}, den_radius, 0.8 * den_radius) {
+      return attempt.bites.map(bite => bite.ball)
+    } else {
+      attempt.back_up(1)
+    }
+
+    if arc % 24 == 0 { attempt.back_up(rng.below(4)) }
+  }
+
+  none
+}
+
+// The mouth is always on the fruit's equator, where the visitor's first cut will show it.
+fn Dig.bore_in(edit self, edit rng: Rng) -> Bool {
+  angle = tau * rng.float()
+  skin = Vector(angle.cos(), angle.sin(), 0.0)
+  mouth = @form.from_plan(skin.times(1.01))
+  heading = @form.from_plan(skin.times(0.7)).plus(Vector { z: -9.0 }).minus(mouth).unit()
+  @bites.push(Bite { ball: Ball.around(mouth, bead_radius), heading })
+  curve = random_direction(edit rng).times(0.04)
+  for _ in 1..entry_beads {
+    if not @bite(curve, bead_radius, bead_spacing) { return false }
+  }
+
+  true
+}
+
+fn Dig.try_arc(edit self, edit rng: Rng) {
+  start = @bites.size
+  curve = random_direction(edit rng).times(0.05 + 0.11 * rng.float())
+  for _ in 0..arc_beads {
+    if not @bite(curve, bead_radius, bead_spacing) { return @bites.truncate(start) }
+  }
+}
+
+fn Dig.back_up(edit self, arcs: Int) {
+  @bites.truncate(max(entry_beads, @bites.size - arcs * arc_beads))
+}
+
+// Veers by `curve` and eats one more ball. Returns false if something is in the way.
+fn Dig.bite(edit self, curve: Vector, radius: F64, distance: F64) -> Bool {
+  last = @bites[@bites.size - 1]
+  heading = last.heading.plus(curve).unit()
+  next = Ball.around(last.ball.center.point().plus(heading.times(distance)), radius)
+  if not @has_room(next) { return false }
+  @bites.push(Bite { ball: next, heading })
+  true
+}
+
+fn Dig.has_room(self, next: Ball) -> Bool {
+  with_wall = Ball.around(next.center.point(), next.radius_mm() + wall_thickness)
+
+  // The latest beads are bound to be close, so only the ones before them count.
+  earlier = @bites[..max(0, @bites.size - arc_beads)]
+  @pockets.all(pocket => next.is_apart(pocket))
+    and earlier.all(bite => with_wall.is_apart(bite.ball))
+    and avoids_chambers(@form, next)
+    and (@bites.size < entry_beads or is_under_rind(@form, next))
+}
+
+fn random_direction(edit rng: Rng) -> Vector {
+  Vector(rng.float() - 0.5, rng.float() - 0.5, rng.float() - 0.5).unit()
+}

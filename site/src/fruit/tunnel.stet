@@ -1,0 +1,53 @@
+// What makes a tunnel a tunnel. digging.stet proposes routes, and only one that passes the checks
+// here can become a Tunnel.
+import ./ball { Ball, Spot, apart_balls_share_nothing }
+import ./form { Form }
+import ./plan { avoids_chambers, is_under_rind }
+
+// The first beads cross the rind, so they can't be all in the flesh.
+pub const entry_beads = 16
+
+// A tunnel is a string of overlapping balls, called beads. The last is the grub's den. It keeps
+// the form and the seed pockets that it was dug among, since its rules are about those.
+pub type Tunnel {
+  pub readonly form: Form,
+  pub readonly pockets: List<Ball>,
+  pub readonly beads: List<Ball>,
+}
+  claim is_sound(@form, @pockets, @beads)
+
+spec fn is_sound(form: Form, pockets: [Ball], beads: [Ball]) -> Bool {
+  beads.size > entry_beads
+    and is_outside(form, beads[0].center)
+    and (every i in 1..beads.size { beads[i].holds(beads[i - 1].center) })
+    and (every i in 0..beads.size { avoids_chambers(form, beads[i]) })
+    and (every i in entry_beads..beads.size { is_under_rind(form, beads[i]) })
+    and every i in 0..beads.size {
+      every pocket in pockets { beads[i].is_apart(pocket) }
+    }
+}
+
+pub fn Tunnel.checked(form: Form, pockets: [Ball], beads: [Ball]) -> Tunnel? {
+  claim (result is not none) == is_sound(form, pockets, beads)
+  claim if result is some(tunnel) { tunnel.pockets == pockets and tunnel.beads == beads }
+  claim if result is some(tunnel) { identical(tunnel.form, form) }
+
+  if beads.size <= entry_beads or not is_outside(form, beads[0].center) { return none }
+  for i, bead in beads {
+    if i > 0 and not bead.holds(beads[i - 1].center) { return none }
+    if not avoids_chambers(form, bead) { return none }
+    if i >= entry_beads and not is_under_rind(form, bead) { return none }
+    if not pockets.all(pocket => bead.is_apart(pocket)) { return none }
+  }
+
+  Tunnel { form, pockets, beads }
+}
+
+fn is_outside(form: Form, spot: Spot) -> Bool { form.level(spot.point()) > 1.0 }
+
+pub proof fn never_cuts_a_seed(tunnel: Tunnel, bead: Size, seed: Size, spot: Spot) {
+  require bead < tunnel.beads.size, seed < tunnel.pockets.size
+  claim not (tunnel.beads[bead].holds(spot) and tunnel.pockets[seed].holds(spot))
+
+  apart_balls_share_nothing(tunnel.beads[bead], tunnel.pockets[seed], spot)
+}
