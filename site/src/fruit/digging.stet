@@ -9,12 +9,14 @@ import ./tunnel { Tunnel, entry_beads }
 import ./vector { Vector }
 
 pub const bead_spacing = 2.0
-pub const bead_count = 160  // This leaves out the den.
-const bead_radius = 5.0
-const den_radius = 13.0
+const fewest_beads = 144
+const most_beads = 200
+const bead_radius = 4.5
+const den_radius = 11.0
 const arc_beads = 8
-const most_arcs = 1200
-const most_starts = 400
+const patience = 30  // After trying this many arcs, the grub backs up a little.
+const most_arcs = 600
+const most_starts = 1000
 
 // The tunnel keeps this far from its own earlier turns, so that it never forks or has a shortcut.
 const wall_thickness = 4.0
@@ -37,15 +39,16 @@ fn propose(form: Form, pockets: [Ball], edit rng: Rng) -> List<Ball>? {
   var attempt = Dig { form, pockets }
   if not attempt.bore_in(edit rng) { return none }
   for arc in 1..=most_arcs {
-    if attempt.bites.size < bead_count {
-      attempt.try_arc(edit rng)
-    } else if attempt.bite(Vector {}, den_radius, 0.8 * den_radius) {
+    attempt.try_arc(edit rng)
+    if attempt.bites.size >= fewest_beads and attempt.try_den(edit rng) {
       return attempt.bites.map(bite => bite.ball)
-    } else {
-      attempt.back_up(1)
     }
 
-    if arc % 24 == 0 { attempt.back_up(rng.below(4)) }
+    if attempt.bites.size >= most_beads { attempt.back_up(4) }
+    if arc % patience == 0 {
+      if attempt.bites.size == entry_beads { return none }
+      attempt.back_up(rng.below(3))
+    }
   }
 
   none
@@ -72,6 +75,10 @@ fn Dig.try_arc(edit self, edit rng: Rng) {
   for _ in 0..arc_beads {
     if not @bite(curve, bead_radius, bead_spacing) { return @bites.truncate(start) }
   }
+}
+
+fn Dig.try_den(edit self, edit rng: Rng) -> Bool {
+  @bite(random_direction(edit rng).times(0.7), den_radius, 0.8 * den_radius)
 }
 
 fn Dig.back_up(edit self, arcs: Int) {

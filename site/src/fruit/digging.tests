@@ -23,8 +23,8 @@ test "the tunnel's whole wall is flesh, and not only the points that the grub tr
 
 test "the tunnel winds, and never runs into itself" {
   beads = dug_in(each(Mold.all), each(1..=6)).beads
-  expect beads.size == bead_count + 1
-  expect beads[0].center.point().distance(beads[bead_count].center.point()) < 220.0
+  expect fewest_beads < beads.size <= most_beads + 1
+  expect beads[0].center.point().distance(beads[beads.size - 1].center.point()) < 220.0
   for later in 10..beads.size {
     expect beads[..later - 9].all(earlier => earlier.is_apart(beads[later]))
   }

@@ -67,8 +67,8 @@ fn star_gauge(point: Vector) -> F64 {
 
 fn pyramid_gauge(point: Vector) -> F64 {
   Vector { x, y, z } = point
-  slopes = [x, -x, z, -z].sum(out => eighth(max(0.87 * out + 0.5 * y, 0.0)))
-  eighth_root(slopes + eighth(max(-1.15 * y, 0.0))) / 62.0
+  slopes = [x, -x, z, -z].sum(out => eighth(max(0.9 * out + 0.43 * y, 0.0)))
+  eighth_root(slopes + eighth(max(-1.3 * y, 0.0))) / 68.0
 }
 
 // A little more than the larger of two sizes, which rounds off the corner where they meet.

@@ -42,7 +42,7 @@ pub fn Seeds.sown(form: Form, edit rng: Rng) -> Seeds {
   for id, (seed, center) in placed {
     var radius = largest_pocket
     for other_id, (_, other) in placed {
-      if other_id != id { radius = min(radius, 0.49 * center.distance(other)) }
+      if other_id != id { radius = min(radius, 0.45 * center.distance(other)) }
     }
 
     seeds.add_if_room(seed, Ball.around(center, radius))

@@ -1,0 +1,84 @@
+// A whole melon, and what's at each spot in it. Nothing here knows about slices.
+import random
+import ./ball { Ball, Spot }
+import ./digging { dig }
+import ./finder { nearest }
+import ./form { Form }
+import ./mold { Mold }
+import ./plan { layer_at }
+import ./seeds { Seeds, no_spot_is_in_two_seeds }
+import ./tunnel { Tunnel, never_cuts_a_seed }
+
+// A mold and a number always give the same melon. There are few enough for a test to grow them all.
+pub const last_number = 99
+pub type Number = Int where 1 <= it <= last_number
+
+pub type Tissue = air | rind | flesh | chamber(Size) | seed(Size) | tunnel(bead: Size) | den
+
+// The seed pocket and the tunnel bead that a spot is in.
+pub data Contact { pocket: Size?, bead: Size? }
+
+pub type Melon { pub readonly form: Form, pub readonly seeds: Seeds, tunnel: Tunnel? }
+  claim if @tunnel is some(dug) { dug.pockets == @seeds.pockets and identical(dug.form, @form) }
+
+// The grub doesn't come until the fruit is ripe.
+pub fn Melon.unripe(form: Form, number: Number) -> Melon {
+  var rng = random.new(number)
+  Melon { form, seeds: Seeds.sown(form, edit rng), tunnel: none }
+}
+
+pub fn Melon.ripe(mold: Mold, number: Number) -> Melon {
+  claim result.tunnel is not none
+
+  var rng = random.new(number)
+  form = Form { mold }
+  seeds = Seeds.sown(form, edit rng)
+  tunnel = dig(form, seeds.pockets, edit rng) else panic("the grub found no way in")
+  Melon { form, seeds, tunnel }
+}
+
+pub fn Melon.beads(self) -> [Ball] {
+  if @tunnel is some(dug) { dug.beads } else { [] }
+}
+
+pub fn Melon.contact(self, spot: Spot) -> Contact {
+  Contact { pocket: nearest(@seeds.pockets, spot), bead: nearest(@beads(), spot) }
+}
+
+pub fn Melon.tissue_at(self, spot: Spot) -> Tissue { @tissue_with(spot, @contact(spot)) }
+
+pub fn Melon.tissue_with(self, spot: Spot, contact: Contact) -> Tissue {
+  if contact.pocket is some(id) and @seeds.level(id, spot) <= 1.0 { return :seed(id) }
+  layer = layer_at(@form.to_plan(spot.point()))
+  if layer != :air and contact.bead is some(bead) {
+    return if @beads().last() is some(den) and den.holds(spot) { :den } else { :tunnel(bead) }
+  }
+
+  match layer {
+    :air => :air
+    :rind => :rind
+    :flesh => :flesh
+    :chamber(lobe) => :chamber(lobe)
+  }
+}
+
+// Wherever a pin lands in a seed, it finds that seed, and no other seed or tissue.
+pub proof fn a_seed_is_the_same_all_through(melon: Melon, id: Size, spot: Spot) {
+  require id < melon.seeds.pockets.size
+  require melon.seeds.pockets[id].holds(spot), melon.seeds.level(id, spot) <= 1.0
+  claim melon.tissue_at(spot) == :seed(id)
+
+  if melon.contact(spot).pocket is some(other) and other != id {
+    no_spot_is_in_two_seeds(melon.seeds, min(id, other), max(id, other), spot)
+  }
+}
+
+// Nothing blocks the tunnel: every spot in each of its beads is hollow.
+pub proof fn the_tunnel_is_open(melon: Melon, bead: Size, spot: Spot) {
+  require bead < melon.beads().size, melon.beads()[bead].holds(spot)
+  claim melon.tissue_at(spot) is :air | :tunnel(_) | :den
+
+  if melon.tunnel is some(dug) and melon.contact(spot).pocket is some(id) {
+    never_cuts_a_seed(dug, bead, id, spot)
+  }
+}
