@@ -21,8 +21,15 @@ pub data Contact { pocket: Size?, bead: Size? }
 pub type Melon { pub readonly form: Form, pub readonly seeds: Seeds, tunnel: Tunnel? }
   claim if @tunnel is some(dug) { dug.pockets == @seeds.pockets and identical(dug.form, @form) }
 
+// All that's needed to grow a melon.
+pub data Recipe { form: Form, number: Number }
+
 // The grub doesn't come until the fruit is ripe.
-pub fn Melon.unripe(form: Form, number: Number) -> Melon {
+pub fn Recipe.grow(self) -> Melon {
+  if @form.ripeness < 1.0 { Melon.unripe(@form, @number) } else { Melon.ripe(@form.mold, @number) }
+}
+
+fn Melon.unripe(form: Form, number: Number) -> Melon {
   var rng = random.new(number)
   Melon { form, seeds: Seeds.sown(form, edit rng), tunnel: none }
 }
