@@ -61,10 +61,11 @@ button:not(.primary, .danger, :disabled):hover { background: var(--line) }
   box-shadow: 0 0 0 1px var(--line), 0 1.5rem 4rem #0006;
 }
 
-.board > * { position: absolute; inset: 0; width: 100%; height: 100% }
+.board > *, .cutaway > * { position: absolute; inset: 0; width: 100%; height: 100% }
 
 /* The knife */
 
+.cutaway { position: relative; width: min(100%, 17.5rem); aspect-ratio: 1; justify-self: center }
 .sliders { display: grid; gap: 0.5rem }
 .sliders label { display: grid; grid-template-columns: 2.4rem minmax(0, 1fr) 4.2rem; align-items: center; gap: 0.4rem }
 .sliders label > * { grid-area: auto }

@@ -1,5 +1,6 @@
 import site
 import ./views/board { Board }
+import ./views/cutaway { Cutaway }
 import ./views/molds { Molds }
 import ./views/sliders { Sliders }
 
@@ -16,6 +17,7 @@ view Page() {
       <Board/>
     </section>
     <section class="knife" aria-label="Knife">
+      <Cutaway/>
       <Sliders/>
     </section>
   </main>

@@ -1,7 +1,14 @@
 // The heavy work, which runs as Wasm.
 import ./fruit/melon { Melon, Recipe }
 import ./knife { Knife }
+import ./paint/outside
 import ./paint/slice { Side }
+
+// Each scene has one size for while things move, and one for when they're still.
+pub table Scene | rough: Side | sharp: Side {
+  slice         | 320         | 1400
+  outside       | 112         | 600
+}
 
 // A melon that stays in the Wasm, so that it needn't be grown again for each picture.
 pub unique type Model { melon: Melon }
@@ -9,8 +16,11 @@ pub unique type Model { melon: Melon }
 export fn model_of(recipe: Recipe) -> Model { Model { melon: recipe.grow() } }
 
 // Gives four bytes for each pixel, as a canvas takes them.
-export fn draw(model: Model, knife: Knife, side: Side) -> List<u8> {
-  pixels = slice.picture(model.melon, knife.plane(), side)
+export fn draw(scene: Scene, model: Model, knife: Knife, side: Side) -> List<u8> {
+  pixels = match scene {
+    :slice => slice.picture(model.melon, knife.plane(), side)
+    :outside => outside.picture(model.melon, knife.plane(), side)
+  }
 
   var bytes = List<u8>()
   for pixel in pixels { bytes.put_le32(pixel) }

@@ -25,7 +25,7 @@ pub fn Mold.gauge(self, point: Vector) -> F64 {
     :star => star_gauge(point)
     :pyramid => pyramid_gauge(point)
     :twist => eighth_root(eighth(x / 79.0) + eighth(y / 104.0) + eighth(z / 79.0))
-    :crescent => Vector(x / 121.0, y / 72.0, z / 90.0).length()
+    :crescent => Vector(x / 116.0, y / 64.0, z / 98.0).length()
     :globe => point.length() / 112.0
   }
 }
@@ -43,7 +43,7 @@ fn Mold.bend_by(self, point: Vector, amount: F64) -> Vector {
       (cos, sin) = (angle.cos(), angle.sin())
       Vector(x * cos - z * sin, y, x * sin + z * cos)
     }
-    :crescent => Vector(x, y + amount * (x * x / 190.0 - 32.0), z)
+    :crescent => Vector(x, y + amount * (x * x / 150.0 - 42.0), z)
     else => point
   }
 }

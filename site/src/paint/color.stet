@@ -19,6 +19,16 @@ pub fn Color.mix(self, other: Color, share: F64) -> Color {
   }
 }
 
+pub fn Color.over(self, behind: Color) -> Color {
+  rest = 1.0 - @opacity
+  Color {
+    red: @red + rest * behind.red,
+    green: @green + rest * behind.green,
+    blue: @blue + rest * behind.blue,
+    opacity: @opacity + rest * behind.opacity,
+  }
+}
+
 // The pixel as a canvas stores it, with red in the lowest byte.
 pub fn Color.pixel(self) -> u32 {
   scale = 1.0 / max(@opacity, 0.001)

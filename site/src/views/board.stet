@@ -5,13 +5,6 @@ import ./picture { Picture }
 
 pub view Board() {
   <div class="board">
-    <Picture
-      id="slice"
-      recipe={garden.recipe}
-      knife={hand.held}
-      rough={380}
-      sharp={1400}
-      label="The slice"
-    />
+    <Picture scene={:slice} recipe={garden.recipe} knife={hand.held} label="The slice"/>
   </div>
 }

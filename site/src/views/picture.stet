@@ -1,12 +1,12 @@
 import browser
 import worker
-import ../engine
+import ../engine { Scene }
 import ../fruit/melon { Recipe }
 import ../knife { Knife }
 import ../paint/slice { Side }
 
 // A canvas that's drawn roughly as soon as anything moves, and sharply once it has come to rest.
-pub view Picture(id: Literal, recipe: Recipe, knife: Knife, rough: Side, sharp: Side, label: Str) {
+pub view Picture(scene: Scene, recipe: Recipe, knife: Knife, label: Str) {
   task draw_roughly {
     restart on recipe
 
@@ -14,7 +14,7 @@ pub view Picture(id: Literal, recipe: Recipe, knife: Knife, rough: Side, sharp: 
     loop {
       await next_draw()
       drawn = copy knife
-      show(id, engine.draw(model, drawn, rough), rough)
+      show(scene, engine.draw(scene, model, drawn, scene.rough), scene.rough)
       await until knife != drawn
     }
   }
@@ -23,18 +23,19 @@ pub view Picture(id: Literal, recipe: Recipe, knife: Knife, rough: Side, sharp: 
     restart on recipe, knife
 
     await sleep(150ms)
-    show(id, await draw_in_worker(recipe, knife, sharp) else return, sharp)
+    bytes = await draw_in_worker(scene, recipe, knife) else return
+    show(scene, bytes, scene.sharp)
   }
 
-  <canvas id={id} role="img" aria-label={label}></canvas>
+  <canvas id={scene.name} role="img" aria-label={label}></canvas>
 }
 
-fn draw_in_worker(recipe: Recipe, knife: Knife, side: Side) -> List<u8>? {
-  await worker.run(() => engine.draw(engine.model_of(recipe), knife, side))
+fn draw_in_worker(scene: Scene, recipe: Recipe, knife: Knife) -> List<u8>? {
+  await worker.run(() => engine.draw(scene, engine.model_of(recipe), knife, scene.sharp))
 }
 
-fn show(id: Str, bytes: [u8], side: Side) {
-  canvas = document.get_element_by_id(id)?.as<HTMLCanvasElement>() else return
+fn show(scene: Scene, bytes: [u8], side: Side) {
+  canvas = document.get_element_by_id(scene.name)?.as<HTMLCanvasElement>() else return
   pen = canvas.get_context("2d") else return
   if canvas.width != side or canvas.height != side {
     canvas.width = side

@@ -1,0 +1,94 @@
+// The melon from outside, in its glass mold, with everything in front of the knife cut away. The
+// only part of the inside that shows is the slice.
+import ../fruit/ball { Spot }
+import ../fruit/form { Form }
+import ../fruit/melon { Melon }
+import ../fruit/mold { reach }
+import ../fruit/vector { Vector }
+import ../knife { Knife, Plane }
+import ./color { Color, clear, hex, ramp }
+import ./flesh { skin_color }
+import ./inside { color_at }
+import ./slice { Side, position_of }
+
+pub const camera = Knife { turn: 36.0, tilt: 22.0 }.plane()
+const light = Vector(0.1, 0.7, 0.7).unit()
+const glint = light.plus(camera.normal).unit()
+
+// A line of sight. Distances along it are measured from where it passes the middle of the mold.
+data Ray { middle: Vector }
+
+fn Ray.at(self, distance: F64) -> Vector { @middle.minus(camera.normal.times(distance)) }
+
+pub fn picture(melon: Melon, plane: Plane, side: Side) -> List<u32> {
+  List.filled_by(side * side, pixel => {
+    (x, y) = position_of(pixel, side)
+    color_along(Ray { middle: camera.point_at(x, y) }, melon, plane).pixel()
+  })
+}
+
+fn color_along(ray: Ray, melon: Melon, plane: Plane) -> Color {
+  if ray.middle.length() >= reach { return clear }
+  far = (reach * reach - ray.middle.dot(ray.middle)).sqrt()
+
+  // The tiny number keeps this from being zero when the blade is seen edge on.
+  facing = camera.normal.dot(plane.normal) + 1e-12
+  to_blade = plane.locate(ray.middle).z / facing
+  blade = blade_color(ray.at(to_blade))
+  wall = Form { mold: melon.form.mold }
+  to_wall = ray.first_hit(wall, -far, far) else return blade
+  glass = glass_color(normal_at(wall, ray.at(to_wall)))
+
+  (from, to) = if facing > 0.0 {
+    (max(to_wall, to_blade), far)
+  } else {
+    (to_wall, min(to_blade, far))
+  }
+
+  to_fruit = ray.first_hit(melon.form, from, to) else return glass.over(blade)
+  point = ray.at(to_fruit)
+  if to_fruit == to_blade { return color_at(melon, Spot.near(point)) }
+  lit_skin(melon, point)
+}
+
+// Steps along the ray, in strides that shorten as it nears the skin.
+fn Ray.first_hit(self, form: Form, from: F64, to: F64) -> F64? {
+  var distance = from
+  while distance <= to {
+    gap = form.level(@at(distance)) - 1.0
+    if gap <= 0.0 { return distance }
+    distance += max(gap * min(form.free_radius(), 50.0), 0.7)
+  }
+
+  none
+}
+
+fn normal_at(form: Form, point: Vector) -> Vector {
+  here = form.level(point)
+  Vector {
+    x: form.level(point.plus(Vector { x: 0.1 })) - here,
+    y: form.level(point.plus(Vector { y: 0.1 })) - here,
+    z: form.level(point.plus(Vector { z: 0.1 })) - here,
+  }.unit()
+}
+
+fn lit_skin(melon: Melon, point: Vector) -> Color {
+  spot = Spot.near(point)
+  if melon.beads().any(bead => bead.holds(spot)) { return hex(0x3a2410) }
+  normal = normal_at(melon.form, point)
+  skin_color(melon.form.to_plan(point).unit())
+    .mix(hex(0x06170f), 0.7 * ramp(normal.dot(light), 0.9, -0.5))
+    .mix(hex(0xf6ffe6), 0.35 * ramp(normal.dot(glint), 0.95, 1.0))
+}
+
+// Glass shows most where it's seen edge on.
+fn glass_color(normal: Vector) -> Color {
+  edge = ramp(normal.dot(camera.normal), 0.6, -0.1)
+  clear.mix(hex(0xd6f5e6), 0.05 + 0.3 * edge + 0.2 * ramp(normal.dot(glint), 0.9, 1.0))
+}
+
+fn blade_color(point: Vector) -> Color {
+  from_rim = (reach - 2.0) - point.length()
+  sheet = if from_rim > 0.0 { 0.09 } else { 0.0 }
+  clear.mix(hex(0xf6f1d8), sheet + 0.6 * ramp(from_rim.abs(), 2.0, 0.0))
+}

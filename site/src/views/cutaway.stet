@@ -1,0 +1,15 @@
+// The small view from outside, which shows where the knife is.
+import ../state/garden
+import ../state/hand
+import ./picture { Picture }
+
+pub view Cutaway() {
+  <div class="cutaway">
+    <Picture
+      scene={:outside}
+      recipe={garden.recipe}
+      knife={hand.held}
+      label="The cut melon in its mold"
+    />
+  </div>
+}
