@@ -54,12 +54,11 @@ fn propose(form: Form, pockets: [Ball], edit rng: Rng) -> List<Ball>? {
   none
 }
 
-// The mouth is always on the fruit's equator, where the visitor's first cut will show it.
+// The mouth is always on the rim, where the visitor's first cut will show it.
 fn Dig.bore_in(edit self, edit rng: Rng) -> Bool {
-  angle = tau * rng.float()
-  skin = Vector(angle.cos(), angle.sin(), 0.0)
+  skin = @form.to_plan(@form.rim(tau * rng.float()))
   mouth = @form.from_plan(skin.times(1.01))
-  heading = @form.from_plan(skin.times(0.7)).plus(Vector { z: -9.0 }).minus(mouth).unit()
+  heading = @form.from_plan(skin.times(0.7)).plus(Vector { z: -6.0 }).minus(mouth).unit()
   @bites.push(Bite { ball: Ball.around(mouth, bead_radius), heading })
   curve = random_direction(edit rng).times(0.04)
   for _ in 1..entry_beads {
@@ -78,6 +77,8 @@ fn Dig.try_arc(edit self, edit rng: Rng) {
 }
 
 fn Dig.try_den(edit self, edit rng: Rng) -> Bool {
+  // The first cut mustn't give the den away.
+  if @bites[@bites.size - 1].ball.center.point().z.abs() < 2.0 * den_radius { return false }
   @bite(random_direction(edit rng).times(0.7), den_radius, 0.8 * den_radius)
 }
 

@@ -2,7 +2,7 @@
 //
 // Every fruit has the same plan, which is drawn in a ball of radius 1. A Form carries each point
 // of the plan to its place in the mold and back, so whatever is in the plan bends to fit.
-import ./mold { Mold, soft_max }
+import ./mold { Mold, reach, soft_max }
 import ./vector { Vector }
 
 // Ripeness goes from 0, for a small round fruit, to 1, for one that fills its mold.
@@ -21,6 +21,18 @@ pub fn Form.to_plan(self, point: Vector) -> Vector {
 
 pub fn Form.from_plan(self, place: Vector) -> Vector {
   @mold.bend(place.times(place.length() / max(@gauge(place), 1e-12)))
+}
+
+// Where the skin crosses the plane z = 0, at `angle` radians round the fruit's heart.
+pub fn Form.rim(self, angle: F64) -> Vector {
+  var inside = @from_plan(Vector {})
+  var outside = inside.plus(Vector(angle.cos(), angle.sin(), 0.0).times(2.0 * reach))
+  for _ in 0..20 {
+    halfway = inside.plus(outside).times(0.5)
+    if @level(halfway) > 1.0 { outside = halfway } else { inside = halfway }
+  }
+
+  outside
 }
 
 // The skin is at the free radius or at the wall, whichever comes first.

@@ -40,3 +40,8 @@ test "a number always gives the same melon, and another number a different one" 
   expect Melon.ripe(:star, 7).beads() == Melon.ripe(:star, 7).beads()
   expect Melon.ripe(:star, 7).beads() != Melon.ripe(:star, 8).beads()
 }
+
+test "the first cut shows the tunnel's mouth, and never the den" {
+  beads = Melon.ripe(each(Mold.all), each(1..=5)).beads().map(bead => bead.center.point())
+  expect beads[1].z.abs() < 2.0 and beads[beads.size - 1].z.abs() > 11.0
+}

@@ -44,9 +44,9 @@ fn burrow_color(beads: [Ball], nearest: Size, point: Vector) -> Color {
   level = min(offset_in(beads[nearest], point).length(), in_den.length())
   crumbs = noise(point, 1.1)
   hollow = hex(0x2e1c0b)
-    .mix(hex(0x7d5420), ramp(level + 0.3 * crumbs, 0.3, 0.9))
-    .mix(hex(0xe3bd74), ramp(level + 0.25 * crumbs, 0.8, 0.98))
-    .mix(hex(0x7a4318), ramp(level, 0.88, 1.0))
+    .mix(hex(0x5e3b16), ramp(level + 0.3 * crumbs, 0.3, 0.9))
+    .mix(hex(0xc4934a), ramp(level + 0.25 * crumbs, 0.8, 0.98))
+    .mix(hex(0x4f2a10), ramp(level, 0.88, 1.0))
   if in_den.length() < 1.0 { grub_color(in_den) else hollow } else { hollow }
 }
 

@@ -1,7 +1,6 @@
 // The shelf of molds.
 import ../fruit/form { Form }
 import ../fruit/mold { Mold }
-import ../fruit/vector { Vector }
 import ../state/garden
 
 pub view Molds() {
@@ -15,11 +14,10 @@ pub view Molds() {
   </div>
 }
 
-// A mold's icon is the real outline of its fruit, round the equator.
+// A mold's icon is the real outline of its first slice.
 fn outline(mold: Mold) -> Text {
   corners = List.filled_by(72, i => {
-    angle = F64(5 * i).to_radians()
-    point = Form { mold }.from_plan(Vector(angle.cos(), angle.sin(), 0.0))
+    point = Form { mold }.rim(F64(5 * i).to_radians())
     "{point.x.to_fixed(0)},{(-point.y).to_fixed(0)}"
   })
 
