@@ -63,6 +63,10 @@ button:not(.primary, .danger, :disabled):hover { background: var(--line) }
 
 .board > *, .cutaway > * { position: absolute; inset: 0; width: 100%; height: 100% }
 
+.marks { overflow: visible }
+.wall { fill: none; stroke: #d6f5e688; stroke-width: 1.2; stroke-linejoin: round }
+.pivot { stroke: #fff; stroke-width: 0.8; stroke-linecap: round; filter: drop-shadow(0 0 0.5px #000) }
+
 /* The knife */
 
 .cutaway { position: relative; width: min(100%, 17.5rem); aspect-ratio: 1; justify-self: center }

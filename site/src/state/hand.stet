@@ -2,6 +2,7 @@
 import ../knife { Knife }
 
 pub var held = Knife {}
+pub live is_at_first_cut = @held.plane() == Knife {}.plane()
 
 pub fn hold(knife: Knife) { @held = knife }
 

@@ -15,9 +15,9 @@ pub view Molds() {
 }
 
 // A mold's icon is the real outline of its first slice.
-fn outline(mold: Mold) -> Text {
-  corners = List.filled_by(72, i => {
-    point = Form { mold }.rim(F64(5 * i).to_radians())
+pub fn outline(mold: Mold) -> Text {
+  corners = List.filled_by(180, i => {
+    point = Form { mold }.rim(F64(2 * i).to_radians())
     "{point.x.to_fixed(0)},{(-point.y).to_fixed(0)}"
   })
 

@@ -20,6 +20,7 @@ pub view Picture(scene: Scene, recipe: Recipe, knife: Knife, label: Str) {
   }
 
   task draw_sharply {
+    run while recipe.form.ripeness >= 1.0
     restart on recipe, knife
 
     await sleep(150ms)

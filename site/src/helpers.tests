@@ -1,0 +1,32 @@
+import test_tabs { BrowserTab, css, open_tab, wait }
+
+// The marks cover the slice, and their coordinates are millimeters from its middle.
+pub const board = css(".board .marks")
+
+pub fn open_ripe() -> BrowserTab {
+  tab = open_tab("/")
+  tab.set_frame_rate(4)
+  ripen()
+  tab
+}
+
+pub fn ripen() { wait(3500ms) }
+
+pub fn readings(tab: BrowserTab) -> List<Text> { tab.texts(css(".reading")) }
+
+pub fn click_slice(tab: BrowserTab, right: F64, up: F64) {
+  tab.point_at(board, right, -up)
+  tab.pointer_down()
+  tab.pointer_up()
+}
+
+// Names the color that the slice's canvas has at a point.
+pub fn color_seen(tab: BrowserTab, right: F64, up: F64) -> Text {
+  half = tab.bounding_box(css("#slice")).width / 2.0
+  color = tab.color_at(css("#slice"), half + right * half / 136.0, half - up * half / 136.0)
+  if color.a == 0 { return "clear" }
+  if color.r > 200 and color.g < 150 { return "red" }
+  if color.r > 200 and color.b < 130 { return "yellow" }
+  if color.g > color.r + 10 { return "green" }
+  if color.r < 200 { "dark" } else { "pale" }
+}
