@@ -61,6 +61,8 @@ button:not(.primary, .danger, :disabled):hover { background: var(--line) }
   box-shadow: 0 0 0 1px var(--line), 0 1.5rem 4rem #0006;
 }
 
+.board, .cutaway { cursor: grab; touch-action: none; user-select: none }
+.board:active, .cutaway:active { cursor: grabbing }
 .board > *, .cutaway > * { position: absolute; inset: 0; width: 100%; height: 100% }
 
 .marks { overflow: visible }

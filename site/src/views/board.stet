@@ -1,12 +1,13 @@
 // The cutting board, where the slice is shown.
 import ../state/garden
 import ../state/hand
+import ./grip { Grip }
 import ./marks { Marks }
 import ./picture { Picture }
 
 pub view Board() {
-  <div class="board">
+  <Grip class="board" on.tap={hand.pivot_at(value.0, value.1)}>
     <Picture scene={:slice} recipe={garden.recipe} knife={hand.held} label="The slice"/>
     <Marks/>
-  </div>
+  </Grip>
 }

@@ -1,0 +1,45 @@
+import extra/gestures { Motion }
+import ../fruit/mold { reach }
+import ../state/hand
+
+// A drag across the whole picture swings the knife this far.
+const degrees_per_width = 200.0
+const mm_per_wheel_pixel = 0.03
+const mm_per_pinch = 50.0
+
+// A picture that moves the knife. A drag tilts it, and the wheel, two fingers or a drag with Shift
+// push it. A tap is reported in millimeters from the middle, to the right and up.
+pub view Grip(children: view(), on.tap: (F64, F64), ...div) {
+  var pointers = gestures.Pointers.new()
+
+  <div
+    ...
+    on.pointerdown={@pointers.press(event)}
+    on.pointermove={if @pointers.move(event) is some(motion) { follow(motion, event) }}
+    on.pointerup={if @pointers.lift(event) { on.tap(position_of(event)) }}
+    on.pointercancel={@pointers.cancel(event)}
+    on.wheel={roll(event)}
+  >
+    children()
+  </div>
+}
+
+fn follow(motion: Motion, event: PointerEvent) {
+  if motion.pointer_count > 1 or event.shift {
+    hand.push_by(mm_per_pinch * max(motion.scale, 0.1).ln() - motion.dy / event.height * reach)
+  } else {
+    scale = degrees_per_width / event.width
+    hand.angle_by(motion.dx * scale, -motion.dy * scale)
+  }
+}
+
+fn roll(event: PointerEvent) {
+  // With Ctrl, the wheel is the browser's zoom.
+  if event.ctrl { return }
+  event.prevent_default()
+  hand.push_by(event.dy * mm_per_wheel_pixel)
+}
+
+fn position_of(event: PointerEvent) -> (F64, F64) {
+  ((2.0 * event.x / event.width - 1.0) * reach, (1.0 - 2.0 * event.y / event.height) * reach)
+}

@@ -1,0 +1,47 @@
+import test_tabs { css }
+import ../helpers { board, click_slice, open_ripe, readings }
+
+with test_tabs
+
+test "a drag tilts the knife until it's let go" {
+  tab = open_ripe()
+  tab.point_at(board, 0.0, 0.0)
+  tab.pointer_down()
+  tab.point_at(board, 68.0, -34.0)
+  tab.pointer_up()
+  tab.point_at(board, 0.0, 50.0)
+  expect readings(tab) == ["0 mm", "50°", "25°"]
+  expect tab.attribute(css(".pivot"), "transform") == "translate(0.0 0.0)"
+}
+
+test "the wheel pushes the knife, but never out of reach" {
+  tab = open_ripe()
+  tab.scroll_by(board, 0.0, 200.0)
+  expect readings(tab)[0] == "6 mm"
+  tab.scroll_by(css(".cutaway"), 0.0, -9000.0)
+  expect readings(tab)[0] == "-136 mm"
+}
+
+test "a click moves the pivot, and the knife then turns about that point" {
+  tab = open_ripe()
+  click_slice(tab, 0.0, 45.0)
+  tab.type("Tilt", "-90")
+  expect readings(tab) == ["45 mm", "0°", "-90°"]
+}
+
+test "two fingers that spread to twice their distance push the knife 35 mm" {
+  tab = open_ripe()
+  tab.finger_down(board, -30.0, 0.0)
+  tab.finger_down(board, 30.0, 0.0, finger: 2)
+  tab.finger_move(board, 90.0, 0.0, finger: 2)
+  expect readings(tab) == ["35 mm", "0°", "0°"]
+}
+
+test "a touch that's interrupted is no tap, and the next finger starts afresh" {
+  tab = open_ripe()
+  tab.finger_down(board, 45.0, 0.0)
+  tab.cancel_touch()
+  tab.finger_down(board, 0.0, 0.0, finger: 2)
+  tab.finger_move(board, 68.0, 0.0, finger: 2)
+  expect readings(tab) == ["0 mm", "50°", "0°"]
+}
