@@ -1,0 +1,45 @@
+import ./fruit/mold { Mold }
+
+fn tally_of(finds: [Find]) -> Tally {
+  Tally.of_pins(finds.map(find => Pin { cut: Knife {}, find }))
+}
+
+test "every seed, pinned at three places from three angles, counts once" {
+  grown = Melon.ripe(each(Mold.all), 3)
+  var placed = List<Pin>()
+  for id, pocket in grown.seeds.pockets {
+    for (turn, tilt) in [(0.0, 0.0), (80.0, 10.0), (-130.0, 65.0)] {
+      cut = Knife { pivot: pocket.center.point(), turn, tilt }.pivot_moved(1.0, -0.5)
+      placed.push(aim(grown, cut) else panic("missed"))
+    }
+
+    expect Tally.of_pins(placed).seeds() == id + 1
+  }
+}
+
+test "a near miss slides in without leaving the slice, and a wide one finds nothing" {
+  // The lowest chamber of the box ends 38.3 mm below the middle.
+  grown = Melon.ripe(:box, 1)
+  pin = aim(grown, Knife { pivot: Vector { y: -41.0 } }) else panic("missed")
+  expect pin.find == :chamber(0) and pin.cut.pivot.distance(Vector { y: -38.0 }) < 1e-9
+  expect aim(grown, Knife { pivot: Vector { y: -42.0 } }) is none
+}
+
+test "the stretches come in order, from the rind to the grub" {
+  grown = Melon.ripe(each(Mold.all), 1)
+  passed = tally_of(grown.beads().filter_map(bead => find_at(grown, bead.center.point())))
+  expect passed.finds == List.filled_by(8, i => Find.stretch(i)) + [Find.grub]
+}
+
+test "stumbling on the grub doesn't end the hunt while the trail has a gap" {
+  trail = List.filled_by(8, i => Find.stretch(i))
+  expect tally_of([]).next_on_trail() == some(:stretch(0))
+  expect tally_of([:grub, :stretch(2), :stretch(0)]).next_on_trail() == some(:stretch(1))
+  expect tally_of(trail).next_on_trail() == some(:grub)
+  expect tally_of(trail + [Find.grub]).next_on_trail() is none
+}
+
+test "each kind of find has its own count" {
+  tally = tally_of([:seed(1), :chamber(1), :stretch(1), :seed(2), :seed(1), :stretch(4), :seed(0)])
+  expect (tally.seeds(), tally.chambers(), tally.stretches()) == (3, 1, 2)
+}
