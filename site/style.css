@@ -12,7 +12,7 @@
   --sage: #a5bfa9;
   --flesh: #ff6b72;
   --rind: #8cc860;
-  --gold: #ffcf5c;
+  --trail: #4fdcf2;
 }
 
 :root { background: radial-gradient(circle at 50% 42%, #1b3d30, var(--night) 70%) fixed var(--night) }
@@ -68,6 +68,27 @@ button:not(.primary, .danger, :disabled):hover { background: var(--line) }
 .marks { overflow: visible }
 .wall { fill: none; stroke: #d6f5e688; stroke-width: 1.2; stroke-linejoin: round }
 .pivot { stroke: #fff; stroke-width: 0.8; stroke-linecap: round; filter: drop-shadow(0 0 0.5px #000) }
+.marks { --head: #f4fbff }
+.on-trail { --head: var(--trail) }
+.pin { filter: drop-shadow(0.5px 0.6px 0.5px #000a); animation: stick 0.2s ease-out }
+.pin path { stroke: #e8edf0; stroke-width: 0.7; stroke-linecap: round }
+.pin circle, .far-pin { fill: var(--head) }
+.pin .shine { fill: #fff }
+.far-pin { stroke: #0008; stroke-width: 0.3 }
+.halo { fill: none; stroke: #fff; stroke-width: 0.6; opacity: 0.85 }
+.mouth { fill: none; stroke: var(--trail); stroke-width: 1; animation: beckon 1.2s ease-in-out infinite alternate }
+.marks text { fill: var(--cream); font: italic 6.5px var(--font-heading); text-anchor: middle; stroke: var(--night); stroke-width: 1.6; stroke-linejoin: round; paint-order: stroke }
+.remark { min-height: 3em; font-size: 1rem; text-align: center; text-wrap: balance }
+
+@keyframes stick { from { translate: 3px -6px; opacity: 0 } }
+@keyframes beckon { to { r: 11px } }
+
+/* The finds */
+
+.finds { grid-area: finds; display: grid; gap: 0.5rem; align-content: start }
+.finds h2 { display: flex; justify-content: space-between; align-items: baseline; margin-top: 0.3rem; font-size: 1.15rem }
+.finds > button { margin-top: 0.5rem }
+.count { color: var(--sage); font: 0.85rem var(--font-sans); font-variant-numeric: tabular-nums; letter-spacing: 0 }
 
 /* The knife */
 
@@ -89,4 +110,8 @@ button:not(.primary, .danger, :disabled):hover { background: var(--line) }
   h1 em { display: inline; font-size: 1.5rem }
   .molds { grid-template-columns: repeat(4, 1fr) }
   .molds svg { width: 1.5rem; height: 1.5rem }
+}
+
+@media (prefers-reduced-motion: reduce) {
+  main * { animation: none !important }
 }

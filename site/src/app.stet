@@ -1,6 +1,7 @@
 import site
 import ./views/board { Board }
 import ./views/cutaway { Cutaway }
+import ./views/finds { Finds }
 import ./views/molds { Molds }
 import ./views/sliders { Sliders }
 
@@ -20,5 +21,6 @@ view Page() {
       <Cutaway/>
       <Sliders/>
     </section>
+    <Finds/>
   </main>
 }

@@ -1,4 +1,5 @@
 import test_tabs { BrowserTab, css, open_tab, wait }
+import ./fruit/vector { Vector }
 
 // The marks cover the slice, and their coordinates are millimeters from its middle.
 pub const board = css(".board .marks")
@@ -19,6 +20,13 @@ pub fn click_slice(tab: BrowserTab, right: F64, up: F64) {
   tab.pointer_down()
   tab.pointer_up()
 }
+
+// This works while the knife is square to the stem's axis.
+pub fn click_point(tab: BrowserTab, point: Vector) { click_slice(tab, point.x, point.y) }
+
+pub fn counts(tab: BrowserTab) -> List<Text> { tab.texts(css(".count")) }
+
+pub fn said(tab: BrowserTab) -> Text { tab.texts(css(".remark")).join("") }
 
 // Names the color that the slice's canvas has at a point.
 pub fn color_seen(tab: BrowserTab, right: F64, up: F64) -> Text {

@@ -1,13 +1,17 @@
 // The cutting board, where the slice is shown.
 import ../state/garden
 import ../state/hand
+import ../state/hunt
 import ./grip { Grip }
 import ./marks { Marks }
 import ./picture { Picture }
 
 pub view Board() {
-  <Grip class="board" on.tap={hand.pivot_at(value.0, value.1)}>
+  <Grip class="board" on.tap={hunt.pin_at(value.0, value.1)}>
     <Picture scene={:slice} recipe={garden.recipe} knife={hand.held} label="The slice"/>
     <Marks/>
   </Grip>
+  <p class="remark" role="status">
+    if garden.is_ripe { {hunt.remark} } else { "The melon is swelling into its mold…" }
+  </p>
 }

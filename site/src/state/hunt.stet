@@ -1,0 +1,42 @@
+// What the visitor has found in the melon that's on the table.
+import ../pins { Pin, Tally, aim, find_at }
+import ../words
+import ./garden
+import ./hand
+
+// A pin is kept as its cut alone, and the melon says what it's in.
+pub live placed =
+  garden.plot.pinned.filter_map(cut => { Pin { cut, find: try find_at(garden.fruit, cut.pivot) } })
+
+pub live tally = Tally.of_pins(@placed)
+
+pub var remark: Text = words.welcome
+
+task greet {
+  restart on garden.ripe_recipe
+
+  @remark = words.welcome
+}
+
+pub fn pin_at(right: F64, up: F64) {
+  if not garden.is_ripe { return }
+  hand.pivot_at(right, up)
+  pin_at_pivot()
+}
+
+pub fn pin_at_pivot() {
+  pin = aim(garden.fruit, hand.held) else {
+    @remark = words.nothing_there
+    return
+  }
+
+  hand.hold(pin.cut)
+  @remark = words.on_pinning(pin.find, @tally)
+  if not @placed.any(other => other.crowds(pin)) { garden.add_pin(pin.cut) }
+}
+
+pub fn pull_last_pin() {
+  last = @placed.last() else return
+  @remark = "Pulled a pin out of {words.name_of(last.find)}."
+  garden.remove_last_pin()
+}

@@ -1,0 +1,64 @@
+import test_tabs { css, open_tab }
+import ../fruit/melon { Melon }
+import ../helpers { click_point, click_slice, color_seen, counts, open_ripe, ripen, said }
+
+with test_tabs
+
+// This is the melon that a new visitor gets. Its first cut shows the fourth seed of each row.
+const first = Melon.ripe(:box, 1)
+
+test "a seed that's pinned from the front and from the side counts once" {
+  seed = first.seeds.pockets[17].center.point()
+  tab = open_ripe()
+  expect color_seen(tab, seed.x, seed.y - 2.0) == "dark"
+  click_slice(tab, seed.x, seed.y - 2.0)
+  expect said(tab) == "Pinned seed 18."
+
+  tab.type("Turn", "90")
+  expect color_seen(tab, -seed.z, seed.y + 4.0) == "dark"
+  click_slice(tab, -seed.z, seed.y + 4.0)
+  expect said(tab) == "That's seed 18 again. It still counts as one."
+  expect counts(tab) == ["0 of 8", "0 of 3", "1 of 105"]
+  expect tab.count(css(".board .pin")) == 2 and tab.count(css(".halo")) == 1
+}
+
+test "a double click leaves one pin, and flesh, rind and air take none" {
+  tab = open_ripe()
+  for up in [-22.0, -22.0, 45.0, 85.0, 110.0] { click_slice(tab, 0.0, up) }
+  expect said(tab).starts_with("There's nothing to pin")
+  expect tab.count(css(".board .pin")) == 1 and counts(tab) == ["0 of 8", "1 of 3", "0 of 105"]
+}
+
+test "a pin stays in the fruit when the knife moves on" {
+  tab = open_ripe()
+  click_point(tab, first.seeds.pockets[3].center.point())
+  tab.type("Push", "20")
+  expect tab.count(css(".board .pin, .halo")) == 0 and tab.count(css(".far-pin")) == 1
+  tab.type("Push", "0")
+  expect tab.count(css(".board .pin, .halo")) == 2
+}
+
+test "a find lasts until its last pin is pulled" {
+  tab = open_ripe()
+  click_slice(tab, 0.0, -20.0)
+  click_slice(tab, 0.0, -30.0)
+  tab.click("Pull out the last pin")
+  expect counts(tab)[1] == "1 of 3"
+  tab.click("Pull out the last pin")
+  expect counts(tab)[1] == "0 of 3" and tab.is_disabled("Pull out the last pin")
+}
+
+test "the mouth is pointed out until it's pinned" {
+  tab = open_ripe()
+  expect tab.count(css(".mouth")) == 1
+  click_point(tab, first.beads()[2].center.point())
+  expect tab.count(css(".mouth")) == 0 and counts(tab)[0] == "1 of 8"
+}
+
+test "a melon that's still swelling takes no pins" {
+  tab = open_tab("/")
+  tab.set_frame_rate(4)
+  click_slice(tab, 0.0, -22.0)
+  ripen()
+  expect counts(tab) == ["0 of 8", "0 of 3", "0 of 105"]
+}
