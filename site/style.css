@@ -38,8 +38,8 @@ main > header p { color: var(--sage) }
 h1 { font-size: 1.3rem; font-weight: 400; line-height: 1.1 }
 h1 em { display: block; color: var(--flesh); font-size: 2.1rem; font-weight: 700 }
 
-button:not(.primary, .danger) { background: var(--leaf); border-color: var(--line); color: var(--cream) }
-button:not(.primary, .danger, :disabled):hover { background: var(--line) }
+button:not(.primary, .danger, .plain) { background: var(--leaf); border-color: var(--line); color: var(--cream) }
+button:not(.primary, .danger, .plain, :disabled):hover { background: var(--line) }
 
 /* The molds */
 
@@ -72,9 +72,12 @@ button:not(.primary, .danger, :disabled):hover { background: var(--line) }
 .on-trail { --head: var(--trail) }
 .pin { filter: drop-shadow(0.5px 0.6px 0.5px #000a); animation: stick 0.2s ease-out }
 .pin path { stroke: #e8edf0; stroke-width: 0.7; stroke-linecap: round }
-.pin circle, .far-pin { fill: var(--head) }
+.pin circle, .far-pin, .dot { fill: var(--head) }
 .pin .shine { fill: #fff }
 .far-pin { stroke: #0008; stroke-width: 0.3 }
+.dot { stroke: var(--night); stroke-width: 1 }
+.thread { stroke: var(--trail); stroke-width: 2; stroke-linecap: round }
+.board .thread { stroke-width: 0.6; stroke-dasharray: 0.1 1.8 }
 .halo { fill: none; stroke: #fff; stroke-width: 0.6; opacity: 0.85 }
 .mouth { fill: none; stroke: var(--trail); stroke-width: 1; animation: beckon 1.2s ease-in-out infinite alternate }
 .marks text { fill: var(--cream); font: italic 6.5px var(--font-heading); text-anchor: middle; stroke: var(--night); stroke-width: 1.6; stroke-linejoin: round; paint-order: stroke }
@@ -89,6 +92,17 @@ button:not(.primary, .danger, :disabled):hover { background: var(--line) }
 .finds h2 { display: flex; justify-content: space-between; align-items: baseline; margin-top: 0.3rem; font-size: 1.15rem }
 .finds > button { margin-top: 0.5rem }
 .count { color: var(--sage); font: 0.85rem var(--font-sans); font-variant-numeric: tabular-nums; letter-spacing: 0 }
+.token { display: grid; place-items: center; min-width: 0; min-height: 0; padding: 0; opacity: 1; background: #234437; color: var(--sage); font-size: 0.75rem; transition: background 0.4s }
+.token.found:hover { scale: 1.15 }
+.stretches { display: flex; justify-content: space-between; background: linear-gradient(var(--line) 0 0) center / 100% 2px no-repeat }
+.stretches .token { width: 1.65rem; height: 1.65rem; border-radius: 50% }
+.stretches .found { background: var(--trail); color: var(--night); font-weight: 700 }
+.chambers { display: flex; gap: 0.4rem }
+.chambers .token { width: 2.8rem; height: 1.5rem; border-radius: 100% 10% }
+.chambers .found { background: var(--flesh); color: var(--night); font-weight: 700 }
+.seed-tray { display: grid; grid: repeat(7, 1rem) / auto-flow 1fr; gap: 0.2rem 0; justify-items: center; padding: 0.6rem; border-radius: var(--radius); background: #f2545f; box-shadow: inset 0 0 0 2px #4f9440, inset 0 0 0 5px #eef1c4 }
+.seed-tray .token { width: 0.65rem; height: 1rem; border-radius: 50% / 70% 70% 30% 30%; background: #ffffff38 }
+.seed-tray .found { background: #1f1112 }
 
 /* The knife */
 

@@ -24,11 +24,13 @@ pub fn find_at(melon: Melon, point: Vector) -> Find? {
   match melon.tissue_at(Spot.near(point)) {
     :seed(id) => :seed(id)
     :chamber(lobe) => :chamber(lobe)
-    :tunnel(bead) => :stretch(bead * stretch_count / melon.beads().size)
+    :tunnel(bead) => :stretch(stretch_of(melon, bead))
     :den => :grub
     :air | :rind | :flesh => none
   }
 }
+
+fn stretch_of(melon: Melon, bead: Size) -> Size { bead * stretch_count / melon.beads().size }
 
 // The pin for whatever is at the knife's pivot, or just beside it in the slice.
 pub fn aim(melon: Melon, knife: Knife) -> Pin? {
@@ -82,4 +84,20 @@ pub fn Tally.next_on_trail(self) -> Find? {
   }
 
   if @finds.has(:grub) { none } else { :grub }
+}
+
+// The thread that joins the pins in the tunnel, in the order that the grub passed them. It breaks
+// wherever a stretch has no pin, so it only shows what the visitor has found.
+pub fn thread(melon: Melon, pins: [Pin]) -> List<(Vector, Vector)> {
+  stops = pins
+    .filter_map(pin => (try melon.contact(Spot.near(pin.cut.pivot)).bead, pin.cut.pivot))
+    .sorted_by(stop => stop.0)
+
+  var lengths = List<(Vector, Vector)>()
+  for i in 1..stops.size {
+    (from, to) = (stops[i - 1], stops[i])
+    if stretch_of(melon, to.0) - stretch_of(melon, from.0) <= 1 { lengths.push((from.1, to.1)) }
+  }
+
+  lengths
 }

@@ -43,3 +43,12 @@ test "each kind of find has its own count" {
   tally = tally_of([:seed(1), :chamber(1), :stretch(1), :seed(2), :seed(1), :stretch(4), :seed(0)])
   expect (tally.seeds(), tally.chambers(), tally.stretches()) == (3, 1, 2)
 }
+
+test "the thread joins pins in the tunnel's order, and breaks at a stretch that has none" {
+  grown = Melon.ripe(:box, 1)
+  path = grown.beads().map(bead => bead.center.point())
+  pivots = [path[30], path[110], grown.seeds.pockets[0].center.point(), path[5], path[12]]
+  placed = pivots.filter_map(pivot => aim(grown, Knife { pivot }))
+  expect thread(grown, placed) == [(path[5], path[12]), (path[12], path[30])]
+  expect thread(grown, []).is_empty()
+}

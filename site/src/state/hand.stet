@@ -1,10 +1,23 @@
 // Where the visitor holds the knife.
 import ../knife { Knife }
+import ./motion { animate }
 
 pub var held = Knife {}
 pub live is_at_first_cut = @held.plane() == Knife {}.plane()
 
-pub fn hold(knife: Knife) { @held = knife }
+// The visitor's own hand always wins over a glide.
+pub fn hold(knife: Knife) {
+  glide_to.stop()
+  @held = knife
+}
+
+pub action glide_to(goal: Knife) {
+  restart if running
+
+  start = copy @held
+  await animate(900ms, share => @held = start.toward(goal, share * share * (3.0 - 2.0 * share)))
+  @held = goal
+}
 
 pub fn push_to(depth: F64) { hold(@held.pushed_to(depth)) }
 

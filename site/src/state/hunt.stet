@@ -1,5 +1,5 @@
 // What the visitor has found in the melon that's on the table.
-import ../pins { Pin, Tally, aim, find_at }
+import ../pins { Find, Pin, Tally, aim, find_at }
 import ../words
 import ./garden
 import ./hand
@@ -9,6 +9,7 @@ pub live placed =
   garden.plot.pinned.filter_map(cut => { Pin { cut, find: try find_at(garden.fruit, cut.pivot) } })
 
 pub live tally = Tally.of_pins(@placed)
+pub live thread = pins.thread(garden.fruit, @placed)
 
 pub var remark: Text = words.welcome
 
@@ -39,4 +40,11 @@ pub fn pull_last_pin() {
   last = @placed.last() else return
   @remark = "Pulled a pin out of {words.name_of(last.find)}."
   garden.remove_last_pin()
+}
+
+// Goes back to the cut in which something was last pinned.
+pub fn revisit(find: Find) {
+  pin = @placed.last_where(pin => pin.find == find) else return
+  @remark = "This is where you pinned {words.name_of(find)}."
+  hand.glide_to(pin.cut)
 }

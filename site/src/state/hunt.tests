@@ -1,6 +1,6 @@
-import test_tabs { css, open_tab }
+import test_tabs { css, open_tab, wait }
 import ../fruit/melon { Melon }
-import ../helpers { click_point, click_slice, color_seen, counts, open_ripe, ripen, said }
+import ../helpers { click_point, click_slice, color_seen, counts, open_ripe, readings, ripen, said }
 
 with test_tabs
 
@@ -61,4 +61,22 @@ test "a melon that's still swelling takes no pins" {
   click_slice(tab, 0.0, -22.0)
   ripen()
   expect counts(tab) == ["0 of 8", "0 of 3", "0 of 105"]
+}
+
+test "a find's token takes the knife back, unless the visitor takes hold of it first" {
+  tab = open_ripe()
+  tab.type("Turn", "20")
+  click_slice(tab, 0.0, -22.0)
+  expect tab.count(css(".found")) == 1
+  tab.type("Tilt", "70")
+  tab.type("Push", "50")
+  tab.click("Go back to chamber 1")
+  wait(2s)
+  expect readings(tab) == ["0 mm", "20°", "0°"]
+
+  tab.click("Go back to chamber 1")
+  wait(500ms)
+  tab.type("Push", "50")
+  wait(2s)
+  expect readings(tab) == ["50 mm", "20°", "0°"]
 }

@@ -1,5 +1,8 @@
-// The small view from outside, which shows where the knife is.
+// The small view from outside, which shows where the knife and all the pins are.
+import ../paint/outside { camera }
 import ../state/garden
+import ../state/hunt
+import ./marks { Overlay, Thread, move_to }
 import ../state/hand
 import ./grip { Grip }
 import ./picture { Picture }
@@ -12,5 +15,18 @@ pub view Cutaway() {
       knife={hand.held}
       label="The cut melon in its mold"
     />
+    if garden.is_ripe {
+      <Overlay>
+        <Thread plane={camera}/>
+        for i, pin in hunt.placed key i {
+          <circle
+            class="dot"
+            class.on-trail={pin.find is :stretch(_) | :grub}
+            transform={move_to(camera.locate(pin.cut.pivot))}
+            r="3"
+          />
+        }
+      </Overlay>
+    }
   </Grip>
 }

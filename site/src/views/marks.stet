@@ -17,6 +17,7 @@ pub view Marks() {
 
   <Overlay>
     if garden.is_ripe {
+      <Thread plane={@plane}/>
       for i, find in hunt.tally.finds key i {
         if find is :seed(id) {
           <Halo pocket={garden.fruit.seeds.pockets[id]} plane={@plane}/>
@@ -43,6 +44,13 @@ pub view Overlay(children: view()) {
   <svg class="marks" viewBox="{-reach} {-reach} {2.0 * reach} {2.0 * reach}" aria-hidden="true">
     children()
   </svg>
+}
+
+pub view Thread(plane: Plane) {
+  for i, (from, to) in hunt.thread key i {
+    (start, end) = (plane.locate(from), plane.locate(to))
+    <line class="thread" x1={start.x} y1={-start.y} x2={end.x} y2={-end.y}/>
+  }
 }
 
 // A pin that the knife has left is a dot, which fades with distance.
