@@ -112,6 +112,21 @@ button:not(.primary, .danger, .plain, :disabled):hover { background: var(--line)
 .sliders label > * { grid-area: auto }
 .reading { color: var(--sage); font-size: 0.85rem; font-variant-numeric: tabular-nums; text-align: end; white-space: nowrap }
 
+/* The guide */
+
+.guide { display: grid; gap: 0.6rem; padding: 1rem; border: 1px solid var(--line); border-radius: var(--radius); outline: none }
+.guide h2 { font-size: 1.15rem }
+.guide p { color: var(--sage) }
+.guide.won { border-color: var(--trail); background: var(--leaf); text-align: center }
+.grub { width: 9rem; justify-self: center }
+.grub circle { fill: #fffbe8; stroke: #cdb183; animation: wriggle 0.6s ease-in-out infinite alternate }
+.grub .head { fill: #f7b34d; stroke: #b8621c; animation: none }
+.grub path { fill: none; stroke: #1a0f08; stroke-width: 2.4; stroke-linecap: round }
+.route { fill: none; stroke: #fff6d6; stroke-width: 7; stroke-linecap: round; stroke-linejoin: round; stroke-dasharray: 1; filter: drop-shadow(0 0 2px #000); animation: trace 2.5s ease-in-out }
+
+@keyframes wriggle { to { translate: 0 -5px } }
+@keyframes trace { from { stroke-dashoffset: 1 } }
+
 /* Smaller screens */
 
 @media (width < 68rem) {

@@ -2,6 +2,7 @@ import site
 import ./views/board { Board }
 import ./views/cutaway { Cutaway }
 import ./views/finds { Finds }
+import ./views/guide { Guide }
 import ./views/molds { Molds }
 import ./views/sliders { Sliders }
 
@@ -20,6 +21,7 @@ view Page() {
     <section class="knife" aria-label="Knife">
       <Cutaway/>
       <Sliders/>
+      <Guide/>
     </section>
     <Finds/>
   </main>

@@ -5,6 +5,7 @@ pub const welcome =
   "Drag to tilt the knife, scroll or pinch to push it, and click a find to pin it."
 
 pub const nothing_there = "There's nothing to pin there. The knife now tilts about that point."
+pub const trail_complete = "That's the whole trail, from the rind to the grub."
 
 pub fn name_of(find: Find) -> Text {
   match find {
@@ -24,6 +25,21 @@ pub fn on_pinning(find: Find, before: Tally) -> Text {
   match find {
     :stretch(_) =>
       "Pinned {name_of(find)} of {stretch_count}. Tilt about the pin to see where the tunnel goes."
+    :grub => "That's the grub! Now pin the rest of its trail, to show how it got here."
     else => "Pinned {name_of(find)}."
   }
+}
+
+pub fn advice(next: Find) -> Text {
+  match next {
+    :stretch(0) => "Click the brown hole in the rind to pin the start of the tunnel."
+    :stretch(last) => "From your pin in stretch {last}, push or tilt a little at a time. Keep the hole in sight, and pin it again farther along."
+    else =>
+      "The tunnel ends in a round den, just past stretch {stretch_count}. Pin whoever is home."
+  }
+}
+
+pub fn ending(tunnel_mm: F64, tally: Tally) -> Text {
+  pinned = "{tally.seeds().with_noun("seed", "seeds")} and {tally.chambers().with_noun("chamber", "chambers")}"
+  "You followed {(tunnel_mm / 10.0).to_fixed(0)} cm of tunnel, and pinned {pinned} on the way."
 }

@@ -48,6 +48,13 @@ pub fn Melon.beads(self) -> [Ball] {
   if @tunnel is some(dug) { dug.beads } else { [] }
 }
 
+pub fn Melon.tunnel_length(self) -> F64 {
+  path = @beads().map(bead => bead.center.point())
+  var length = 0.0
+  for i in 1..path.size { length += path[i - 1].distance(path[i]) }
+  length
+}
+
 pub fn Melon.contact(self, spot: Spot) -> Contact {
   Contact { pocket: nearest(@seeds.pockets, spot), bead: nearest(@beads(), spot) }
 }

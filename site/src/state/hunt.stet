@@ -1,4 +1,5 @@
 // What the visitor has found in the melon that's on the table.
+import ../hints
 import ../pins { Find, Pin, Tally, aim, find_at }
 import ../words
 import ./garden
@@ -9,6 +10,7 @@ pub live placed =
   garden.plot.pinned.filter_map(cut => { Pin { cut, find: try find_at(garden.fruit, cut.pivot) } })
 
 pub live tally = Tally.of_pins(@placed)
+pub live is_over = @tally.next_on_trail() is none
 pub live thread = pins.thread(garden.fruit, @placed)
 
 pub var remark: Text = words.welcome
@@ -33,7 +35,23 @@ pub fn pin_at_pivot() {
 
   hand.hold(pin.cut)
   @remark = words.on_pinning(pin.find, @tally)
-  if not @placed.any(other => other.crowds(pin)) { garden.add_pin(pin.cut) }
+  if @placed.any(other => other.crowds(pin)) { return }
+
+  was_over = @is_over
+  garden.add_pin(pin.cut)
+  if @is_over and not was_over {
+    @remark = words.trail_complete
+    hand.glide_to(hints.cut_through_grub(garden.fruit))
+  }
+}
+
+pub fn show_the_way() {
+  next = @tally.next_on_trail() else return
+  @remark = "Look for {words.name_of(next)} under the crosshair, and pin it."
+  hand.glide_to(match next {
+    :stretch(stretch) => hints.cut_along(garden.fruit, stretch, hand.held)
+    else => hints.cut_through_grub(garden.fruit)
+  })
 }
 
 pub fn pull_last_pin() {

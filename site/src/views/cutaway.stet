@@ -17,6 +17,7 @@ pub view Cutaway() {
     />
     if garden.is_ripe {
       <Overlay>
+        if hunt.is_over { <Route/> }
         <Thread plane={camera}/>
         for i, pin in hunt.placed key i {
           <circle
@@ -29,4 +30,14 @@ pub view Cutaway() {
       </Overlay>
     }
   </Grip>
+}
+
+// The tunnel's true course is the reward for having followed it.
+view Route() {
+  points = garden.fruit.beads().map(bead => {
+    seen = camera.locate(bead.center.point())
+    "{seen.x.to_fixed(1)},{(-seen.y).to_fixed(1)}"
+  })
+
+  <polyline class="route" points={points.join(" ")} pathLength="1"/>
 }
