@@ -44,13 +44,17 @@ button:not(.primary, .danger, .plain, :disabled):hover { background: var(--line)
 /* The molds */
 
 .molds { display: grid; grid-template-columns: repeat(4, 1fr); gap: 0.375rem }
-.molds button { display: grid; gap: 0; justify-items: center; height: auto; padding: 0.4rem 0 0.3rem; font-size: 0.75rem }
+.molds button { display: grid; gap: 0; justify-items: center; height: auto; padding: 0.4rem 0 0.3rem; font-size: 0.72rem }
 .molds svg { width: 2.1rem; height: 2.1rem }
 .molds polygon { fill: transparent; stroke: var(--sage); stroke-width: 14; stroke-linejoin: round; transition: fill 0.3s }
 .molds button[aria-pressed="true"] { border-color: var(--rind) }
 .molds [aria-pressed="true"] polygon { fill: var(--flesh); stroke: var(--rind); stroke-width: 22 }
+.molds .replant { white-space: nowrap }
+.molds .replant svg { padding: 0.2rem; color: var(--rind) }
 
 /* The board */
+
+.specimen { color: var(--sage); font-size: 1.05rem; font-style: italic; font-weight: 400; letter-spacing: 0.02em }
 
 .board {
   position: relative;

@@ -1,4 +1,5 @@
 import site
+import widgets/dialog
 import ./views/board { Board }
 import ./views/cutaway { Cutaway }
 import ./views/finds { Finds }
@@ -24,5 +25,6 @@ view Page() {
       <Guide/>
     </section>
     <Finds/>
+    <dialog.ConfirmDialog/>
   </main>
 }

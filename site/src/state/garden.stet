@@ -1,16 +1,20 @@
 // The melon that's on the table.
+import storage
 import ../fruit/form { Form }
 import ../fruit/melon { Recipe }
 import ../fruit/mold { Mold }
 import ../knife { Knife }
-import ../plots { Plot }
+import ../plots { Plots }
 import ./hand
 import ./motion { animate }
 
-pub var chosen = Mold.box
-pub var plot = Plot {}
+live saved = storage.slot("plots", Plots {})
+
+// Each tab has its own choice of mold.
+pub var chosen: Mold = @saved.value.last_chosen
 var ripeness = 0.0
 
+pub live plot = @saved.value.plot(@chosen)
 pub live ripe_recipe = Recipe { form: Form { mold: @chosen }, number: @plot.number }
 pub live fruit = @ripe_recipe.grow()
 
@@ -19,16 +23,27 @@ pub live recipe = Recipe { ..@ripe_recipe, form: Form { mold: @chosen, ripeness:
 pub live is_ripe = @ripeness >= 1.0
 
 pub fn choose(mold: Mold) {
-  if mold != @chosen { @plot = Plot {} }
   @chosen = mold
+  @saved.change(it => it.last_chosen = mold)
 }
 
-pub fn add_pin(cut: Knife) { @plot.pinned.push(cut) }
+pub fn add_pin(cut: Knife) {
+  shape = @chosen
+  @saved.change(it => it.add_pin(shape, cut))
+}
 
-pub fn remove_last_pin() { _ = @plot.pinned.pop() }
+pub fn remove_pin(cut: Knife) {
+  shape = @chosen
+  @saved.change(it => it.remove_pin(shape, cut))
+}
+
+pub fn replant() {
+  shape = @chosen
+  @saved.change(it => it.replant(shape))
+}
 
 task swell {
-  restart on @chosen
+  restart on @ripe_recipe
 
   @ripeness = 0.0
   hand.hold(Knife {})

@@ -57,7 +57,7 @@ pub fn show_the_way() {
 pub fn pull_last_pin() {
   last = @placed.last() else return
   @remark = "Pulled a pin out of {words.name_of(last.find)}."
-  garden.remove_last_pin()
+  garden.remove_pin(last.cut)
 }
 
 // Goes back to the cut in which something was last pinned.

@@ -7,6 +7,7 @@ import ./marks { Marks }
 import ./picture { Picture }
 
 pub view Board() {
+  <h2 class="specimen">"{garden.chosen.label} melon no. {garden.plot.number}"</h2>
   <Grip class="board" on.tap={hunt.pin_at(value.0, value.1)}>
     <Picture scene={:slice} recipe={garden.recipe} knife={hand.held} label="The slice"/>
     <Marks/>

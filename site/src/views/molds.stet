@@ -1,4 +1,6 @@
 // The shelf of molds.
+import icons { Icon }
+import widgets/dialog
 import ../fruit/form { Form }
 import ../fruit/mold { Mold }
 import ../state/garden
@@ -11,7 +13,23 @@ pub view Molds() {
         {shape.label}
       </button>
     }
+    <button class="replant" on.click={await replant()}>
+      <Icon name={icons.sprout}/>"New melon"
+    </button>
   </div>
+}
+
+fn replant() {
+  if garden.plot.pinned.is_empty() or await is_sure() { garden.replant() }
+}
+
+fn is_sure() -> Bool {
+  await dialog.confirm(
+    "Grow a new melon in this mold?",
+    detail: "It will have a new tunnel. This melon and its pins will be gone.",
+    accept: "Grow it",
+    decline: "Keep this one",
+  )
 }
 
 // A mold's icon is the real outline of its first slice.
