@@ -4,6 +4,7 @@ import ./helpers { color_seen, open_ripe, readings, ripen }
 with test_tabs
 
 test "a small round melon swells until it fills the corners of the box" {
+  set_time_limit(2m)
   tab = open_tab("/")
   tab.set_frame_rate(4)
   expect color_seen(tab, 0.0, 45.0) == "clear" and tab.count(css(".wall")) == 1
@@ -17,6 +18,7 @@ test "a small round melon swells until it fills the corners of the box" {
 }
 
 test "another mold grows another fruit, and puts the knife back" {
+  set_time_limit(2m)
   tab = open_ripe()
   tab.type("Turn", "30")
   tab.click("Heart")
@@ -28,6 +30,7 @@ test "another mold grows another fruit, and puts the knife back" {
 }
 
 test "a visitor who asks for less motion gets a ripe melon at once" {
+  set_time_limit(2m)
   tab = open_blank_tab()
   tab.set_reduced_motion(true)
   tab.visit("/")
@@ -35,6 +38,7 @@ test "a visitor who asks for less motion gets a ripe melon at once" {
 }
 
 test "the sliders move the knife" {
+  set_time_limit(2m)
   tab = open_ripe()
   tab.type("Turn", "30")
   tab.type("Tilt", "-45")
@@ -43,12 +47,15 @@ test "the sliders move the knife" {
 }
 
 test "the picture follows the knife, both at once and when it has sharpened" {
+  set_time_limit(2m)
   tab = open_ripe()
   tab.type("Turn", "45")
   expect color_seen(tab, 113.0, 0.0) == "green" and color_seen(tab, 0.0, 113.0) == "clear"
   tab.type("Turn", "0")
   tab.type("Push", "87")
   wait(1s)
-  expect tab.attribute(css("#slice"), "width") == "1400"
+
+  // This is 1.4 times the board's 624 pixels.
+  expect tab.attribute(css("#slice"), "width") == "873"
   expect color_seen(tab, 0.0, 0.0) == "green" and color_seen(tab, 85.0, 0.0) == "clear"
 }

@@ -4,10 +4,10 @@ import ./knife { Knife }
 import ./paint/outside
 import ./paint/slice { Side }
 
-// Each scene has one size for while things move, and one for when they're still.
-pub table Scene | rough: Side | sharp: Side {
-  slice         | 320         | 1400
-  outside       | 112         | 600
+// While things move, a scene is drawn small enough to keep up with them.
+pub table Scene | rough: Side {
+  slice         | 320
+  outside       | 112
 }
 
 // A melon that stays in the Wasm, so that it needn't be grown again for each picture.

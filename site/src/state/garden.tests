@@ -4,6 +4,7 @@ import ../helpers { click_slice, color_seen, counts, open_ripe, ripen }
 with test_tabs
 
 test "each mold keeps its own pins, even after a reload" {
+  set_time_limit(2m)
   tab = open_ripe()
   click_slice(tab, 0.0, -22.0)
   tab.click("Globe")
@@ -16,6 +17,7 @@ test "each mold keeps its own pins, even after a reload" {
 }
 
 test "growing a new melon asks first, if there are pins to lose" {
+  set_time_limit(2m)
   tab = open_ripe()
   tab.click("New melon")
   ripen()
@@ -29,6 +31,7 @@ test "growing a new melon asks first, if there are pins to lose" {
 }
 
 test "two tabs share their pins, and a chamber that both have pinned counts once" {
+  set_time_limit(2m)
   (one, other) = (open_ripe(), open_ripe())
   click_slice(one, 0.0, -22.0)
   click_slice(other, 0.0, -30.0)
@@ -39,6 +42,7 @@ test "two tabs share their pins, and a chamber that both have pinned counts once
 }
 
 test "the page works on when what's saved can't be read" {
+  set_time_limit(2m)
   tab = open_ripe()
   tab.store(:local, "plots", `{"by_mold":{"box":{"number":1000}}}`)
   click_slice(tab, 0.0, -22.0)

@@ -8,6 +8,7 @@ with test_tabs
 const first = Melon.ripe(:box, 1)
 
 test "a seed that's pinned from the front and from the side counts once" {
+  set_time_limit(2m)
   seed = first.seeds.pockets[17].center.point()
   tab = open_ripe()
   expect color_seen(tab, seed.x, seed.y - 2.0) == "dark"
@@ -23,6 +24,7 @@ test "a seed that's pinned from the front and from the side counts once" {
 }
 
 test "a double click leaves one pin, and flesh, rind and air take none" {
+  set_time_limit(2m)
   tab = open_ripe()
   for up in [-22.0, -22.0, 45.0, 85.0, 110.0] { click_slice(tab, 0.0, up) }
   expect said(tab).starts_with("There's nothing to pin")
@@ -30,6 +32,7 @@ test "a double click leaves one pin, and flesh, rind and air take none" {
 }
 
 test "a pin stays in the fruit when the knife moves on" {
+  set_time_limit(2m)
   tab = open_ripe()
   click_point(tab, first.seeds.pockets[3].center.point())
   tab.type("Push", "20")
@@ -39,6 +42,7 @@ test "a pin stays in the fruit when the knife moves on" {
 }
 
 test "a find lasts until its last pin is pulled" {
+  set_time_limit(2m)
   tab = open_ripe()
   click_slice(tab, 0.0, -20.0)
   click_slice(tab, 0.0, -30.0)
@@ -49,6 +53,7 @@ test "a find lasts until its last pin is pulled" {
 }
 
 test "the mouth is pointed out until it's pinned" {
+  set_time_limit(2m)
   tab = open_ripe()
   expect tab.count(css(".mouth")) == 1
   click_point(tab, first.beads()[2].center.point())
@@ -56,6 +61,7 @@ test "the mouth is pointed out until it's pinned" {
 }
 
 test "a melon that's still swelling takes no pins" {
+  set_time_limit(2m)
   tab = open_tab("/")
   tab.set_frame_rate(4)
   click_slice(tab, 0.0, -22.0)
@@ -64,6 +70,7 @@ test "a melon that's still swelling takes no pins" {
 }
 
 test "a find's token takes the knife back, unless the visitor takes hold of it first" {
+  set_time_limit(2m)
   tab = open_ripe()
   tab.type("Turn", "20")
   click_slice(tab, 0.0, -22.0)

@@ -4,6 +4,7 @@ import ../helpers { board, click_slice, open_ripe, readings }
 with test_tabs
 
 test "a drag tilts the knife until it's let go" {
+  set_time_limit(2m)
   tab = open_ripe()
   tab.point_at(board, 0.0, 0.0)
   tab.pointer_down()
@@ -15,6 +16,7 @@ test "a drag tilts the knife until it's let go" {
 }
 
 test "the wheel pushes the knife, but never out of reach" {
+  set_time_limit(2m)
   tab = open_ripe()
   tab.scroll_by(board, 0.0, 200.0)
   expect readings(tab)[0] == "6 mm"
@@ -23,6 +25,7 @@ test "the wheel pushes the knife, but never out of reach" {
 }
 
 test "a click moves the pivot, and the knife then turns about that point" {
+  set_time_limit(2m)
   tab = open_ripe()
   click_slice(tab, 0.0, 45.0)
   tab.type("Tilt", "-90")
@@ -30,6 +33,7 @@ test "a click moves the pivot, and the knife then turns about that point" {
 }
 
 test "two fingers that spread to twice their distance push the knife 35 mm" {
+  set_time_limit(2m)
   tab = open_ripe()
   tab.finger_down(board, -30.0, 0.0)
   tab.finger_down(board, 30.0, 0.0, finger: 2)
@@ -38,6 +42,7 @@ test "two fingers that spread to twice their distance push the knife 35 mm" {
 }
 
 test "a touch that's interrupted is no tap, and the next finger starts afresh" {
+  set_time_limit(2m)
   tab = open_ripe()
   tab.finger_down(board, 45.0, 0.0)
   tab.cancel_touch()

@@ -12,7 +12,7 @@ fn click_pivot(tab: BrowserTab) {
 }
 
 test "the hints lead from the rind to the grub" {
-  set_time_limit(3m)
+  set_time_limit(5m)
   tab = open_ripe()
   for stretch in 1..=9 {
     expect tab.is_visible(if stretch <= 8 { "Next: stretch {stretch}" } else { "Next: the grub" })

@@ -5,6 +5,8 @@ import ../fruit/melon { Recipe }
 import ../knife { Knife }
 import ../paint/slice { Side }
 
+const largest_side = 1600
+
 // A canvas that's drawn roughly as soon as anything moves, and sharply once it has come to rest.
 pub view Picture(scene: Scene, recipe: Recipe, knife: Knife, label: Str) {
   task draw_roughly {
@@ -24,19 +26,31 @@ pub view Picture(scene: Scene, recipe: Recipe, knife: Knife, label: Str) {
     restart on recipe, knife
 
     await sleep(150ms)
-    bytes = await draw_in_worker(scene, recipe, knife) else return
-    show(scene, bytes, scene.sharp)
+    side = sharp_side(scene) else return
+    bytes = await draw_in_worker(scene, recipe, knife, side) else return
+    show(scene, bytes, side)
   }
 
   <canvas id={scene.name} role="img" aria-label={label}></canvas>
 }
 
-fn draw_in_worker(scene: Scene, recipe: Recipe, knife: Knife) -> List<u8>? {
-  await worker.run(() => engine.draw(scene, engine.model_of(recipe), knife, scene.sharp))
+fn draw_in_worker(scene: Scene, recipe: Recipe, knife: Knife, side: Side) -> List<u8>? {
+  await worker.run(() => engine.draw(scene, engine.model_of(recipe), knife, side))
+}
+
+fn canvas_of(scene: Scene) -> HTMLCanvasElement? {
+  document.get_element_by_id(scene.name)?.as<HTMLCanvasElement>()
+}
+
+// A few more pixels than a plain screen has are enough to smooth the edges.
+fn sharp_side(scene: Scene) -> Side? {
+  canvas = try canvas_of(scene)
+  wanted = F64(canvas.client_width) * max(window.device_pixel_ratio, 1.4)
+  Side.of(wanted.to_int_clamped(1, largest_side))
 }
 
 fn show(scene: Scene, bytes: [u8], side: Side) {
-  canvas = document.get_element_by_id(scene.name)?.as<HTMLCanvasElement>() else return
+  canvas = canvas_of(scene) else return
   pen = canvas.get_context("2d") else return
   if canvas.width != side or canvas.height != side {
     canvas.width = side
