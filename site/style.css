@@ -114,6 +114,7 @@ button:not(.primary, .danger, .plain, :disabled):hover { background: var(--line)
 .sliders { display: grid; gap: 0.5rem }
 .sliders label { display: grid; grid-template-columns: 2.4rem minmax(0, 1fr) 4.2rem; align-items: center; gap: 0.4rem }
 .sliders label > * { grid-area: auto }
+.tools { display: grid; grid-template-columns: 1fr 1fr; gap: 0.5rem }
 .reading { color: var(--sage); font-size: 0.85rem; font-variant-numeric: tabular-nums; text-align: end; white-space: nowrap }
 
 /* The guide */

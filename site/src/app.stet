@@ -1,5 +1,9 @@
+import icons { Icon }
 import site
 import widgets/dialog
+import ./knife { Knife }
+import ./state/hand
+import ./views/keys { KeysButton }
 import ./views/board { Board }
 import ./views/cutaway { Cutaway }
 import ./views/finds { Finds }
@@ -10,7 +14,7 @@ import ./views/sliders { Sliders }
 const config = site.Config { base: "./", wasm: ["site/src/engine"] }
 
 view Page() {
-  <main class="dark">
+  <main class="dark" on.keydown={keys.press(event)}>
     <header>
       <h1>"Through the " <em>"Square Melon"</em></h1>
       <p>"A grub has eaten its way into this melon. Track it down, one slice at a time."</p>
@@ -22,6 +26,12 @@ view Page() {
     <section class="knife" aria-label="Knife">
       <Cutaway/>
       <Sliders/>
+      <div class="tools">
+        <button on.click={hand.glide_to(Knife {})}>
+          <Icon name={icons.rotate_ccw}/>"First cut"
+        </button>
+        <KeysButton/>
+      </div>
       <Guide/>
     </section>
     <Finds/>

@@ -30,3 +30,5 @@ pub fn angle_by(turn: F64, tilt: F64) { angle_to(@held.turn + turn, @held.tilt +
 pub fn pivot_at(right: F64, up: F64) {
   hold(Knife { ..@held, pivot: @held.plane().origin }.pivot_moved(right, up))
 }
+
+pub fn pivot_by(right: F64, up: F64) { hold(@held.pivot_moved(right, up)) }

@@ -1,0 +1,65 @@
+// The keyboard, which can do all that the pointer does.
+import icons { Icon }
+import widgets/dialog { Dialog }
+import widgets/shortcuts { Command }
+import ../knife { Knife }
+import ../state/garden
+import ../state/hand
+import ../state/hunt
+
+table Action | keys: Str | label: Str {
+  push       | "e"       | "Push the knife in"
+  pull       | "q"       | "Draw it back"
+  turn_left  | "a"       | "Turn it left"
+  turn_right | "d"       | "Turn it right"
+  tilt_up    | "w"       | "Tilt it up"
+  tilt_down  | "s"       | "Tilt it down"
+  aim_left   | "j"       | "Move the crosshair left"
+  aim_right  | "l"       | "Move the crosshair right"
+  aim_up     | "i"       | "Move the crosshair up"
+  aim_down   | "k"       | "Move the crosshair down"
+  pin        | "p"       | "Pin what's under the crosshair"
+  unpin      | "u"       | "Pull out the last pin"
+  hint       | "h"       | "Show me the way"
+}
+
+const step_mm = 2.0
+const step_degrees = 3.0
+
+live commands = Action.all.map(id => Command { id, label: id.label, keys: id.keys })
+var listener = shortcuts.Listener()
+
+pub fn press(event: KeyEvent) {
+  if garden.is_ripe and @listener.press(event, @commands) is some(chosen) { perform(chosen) }
+}
+
+fn perform(chosen: Action) {
+  match chosen {
+    :push => hand.push_by(step_mm)
+    :pull => hand.push_by(-step_mm)
+    :turn_left => hand.angle_by(-step_degrees, 0.0)
+    :turn_right => hand.angle_by(step_degrees, 0.0)
+    :tilt_up => hand.angle_by(0.0, step_degrees)
+    :tilt_down => hand.angle_by(0.0, -step_degrees)
+    :aim_left => hand.pivot_by(-step_mm, 0.0)
+    :aim_right => hand.pivot_by(step_mm, 0.0)
+    :aim_up => hand.pivot_by(0.0, step_mm)
+    :aim_down => hand.pivot_by(0.0, -step_mm)
+    :pin => hunt.pin_at_pivot()
+    :unpin => hunt.pull_last_pin()
+    :hint => hunt.show_the_way()
+  }
+}
+
+pub view KeysButton() {
+  var is_open = false
+
+  <button on.click={@is_open = true}><Icon name={icons.keyboard}/>"Keys"</button>
+  if @is_open {
+    <Dialog aria-label="Keyboard shortcuts" on.close={@is_open = false}>
+      <h2>"Keyboard shortcuts"</h2>
+      <shortcuts.Sheet commands={@commands}/>
+      <button type="button" on.click={@is_open = false}>"Close"</button>
+    </Dialog>
+  }
+}

@@ -1,0 +1,33 @@
+import test_tabs { css, wait }
+import ../helpers { counts, open_ripe, readings, said }
+
+with test_tabs
+
+test "keys move the knife, and First cut puts it back" {
+  set_time_limit(2m)
+  tab = open_ripe()
+  for name in "e e e q a a d w w w w s".words() { tab.press(name) }
+  expect readings(tab) == ["4 mm", "-3°", "9°"]
+  tab.click("First cut")
+  wait(1500ms)
+  expect readings(tab) == ["0 mm", "0°", "0°"]
+}
+
+test "keys aim, pin and unpin" {
+  set_time_limit(2m)
+  tab = open_ripe()
+  for name in "k k k k k k k k k i l l j p".words() { tab.press(name) }
+  expect tab.attribute(css(".pivot"), "transform") == "translate(2.0 16.0)"
+  expect said(tab) == "Pinned chamber 1."
+  for name in "u u h".words() { tab.press(name) }
+  expect counts(tab)[1] == "0 of 3" and said(tab).starts_with("Look for stretch 1")
+}
+
+test "the keys do nothing while their list is open" {
+  set_time_limit(2m)
+  tab = open_ripe()
+  tab.click("Keys")
+  expect tab.is_visible("Push the knife in")
+  for name in "e escape d".words() { tab.press(name) }
+  expect readings(tab) == ["0 mm", "3°", "0°"] and not tab.is_visible("Push the knife in")
+}
