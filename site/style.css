@@ -22,7 +22,7 @@ body, main { background: none; color: var(--cream) }
 
 main {
   display: grid;
-  grid-template: "header stage knife" auto "finds stage knife" 1fr / 17.5rem minmax(0, 1fr) 17.5rem;
+  grid-template: "header stage knife" auto "finds stage knife" 1fr / 17.5rem minmax(0, 1fr) clamp(14rem, 21vw, 22rem);
   gap: 1.25rem 1.5rem;
   max-width: 110rem;
   min-height: 100dvh;
@@ -35,11 +35,14 @@ main > header p { color: var(--sage) }
 .stage { grid-area: stage; display: grid; gap: 0.6rem; place-items: center; align-content: center }
 .knife { grid-area: knife; display: grid; gap: 1rem; align-content: start }
 
+h2 { font-family: var(--font-heading); letter-spacing: 0 }
 h1 { font-size: 1.3rem; font-weight: 400; line-height: 1.1 }
 h1 em { display: block; color: var(--flesh); font-size: 2.1rem; font-weight: 700 }
 
 button:not(.primary, .danger, .plain) { background: var(--leaf); border-color: var(--line); color: var(--cream) }
 button:not(.primary, .danger, .plain, :disabled):hover { background: var(--line) }
+dialog { background: var(--night); border: 1px solid var(--line); color: var(--cream) }
+kbd kbd { background: var(--line); color: var(--cream); font-size: 0.9rem }
 
 /* The molds */
 
@@ -85,15 +88,15 @@ button:not(.primary, .danger, .plain, :disabled):hover { background: var(--line)
 .halo { fill: none; stroke: #fff; stroke-width: 0.6; opacity: 0.85 }
 .mouth { fill: none; stroke: var(--trail); stroke-width: 1; animation: beckon 1.2s ease-in-out infinite alternate }
 .marks text { fill: var(--cream); font: italic 6.5px var(--font-heading); text-anchor: middle; stroke: var(--night); stroke-width: 1.6; stroke-linejoin: round; paint-order: stroke }
-.remark { min-height: 3em; font-size: 1rem; text-align: center; text-wrap: balance }
+.remark { position: relative; min-height: 3em; font-size: 1rem; text-align: center; text-wrap: balance }
 
 @keyframes stick { from { translate: 3px -6px; opacity: 0 } }
-@keyframes beckon { to { r: 11px } }
+@keyframes beckon { to { opacity: 0.35 } }
 
 /* The finds */
 
 .finds { grid-area: finds; display: grid; gap: 0.5rem; align-content: start }
-.finds h2 { display: flex; justify-content: space-between; align-items: baseline; margin-top: 0.3rem; font-size: 1.15rem }
+.finds h2 { display: flex; justify-content: space-between; align-items: baseline; margin-top: 0.3rem; font-size: 1.25rem }
 .finds > button { margin-top: 0.5rem }
 .count { color: var(--sage); font: 0.85rem var(--font-sans); font-variant-numeric: tabular-nums; letter-spacing: 0 }
 .token { display: grid; place-items: center; min-width: 0; min-height: 0; padding: 0; opacity: 1; background: #234437; color: var(--sage); font-size: 0.75rem; transition: background 0.4s }
@@ -104,13 +107,13 @@ button:not(.primary, .danger, .plain, :disabled):hover { background: var(--line)
 .chambers { display: flex; gap: 0.4rem }
 .chambers .token { width: 2.8rem; height: 1.5rem; border-radius: 100% 10% }
 .chambers .found { background: var(--flesh); color: var(--night); font-weight: 700 }
-.seed-tray { display: grid; grid: repeat(7, 1rem) / auto-flow 1fr; gap: 0.2rem 0; justify-items: center; padding: 0.6rem; border-radius: var(--radius); background: #f2545f; box-shadow: inset 0 0 0 2px #4f9440, inset 0 0 0 5px #eef1c4 }
+.seed-tray { display: grid; grid: repeat(7, 1rem) / auto-flow 1fr; gap: 0.2rem 0; justify-items: center; padding: 0.6rem; border-radius: var(--radius); background: #d9454f; box-shadow: inset 0 0 0 2px #4f9440, inset 0 0 0 5px #eef1c4 }
 .seed-tray .token { width: 0.65rem; height: 1rem; border-radius: 50% / 70% 70% 30% 30%; background: #ffffff38 }
 .seed-tray .found { background: #1f1112 }
 
 /* The knife */
 
-.cutaway { position: relative; width: min(100%, 17.5rem); aspect-ratio: 1; justify-self: center }
+.cutaway { position: relative; width: min(100%, 36dvh); aspect-ratio: 1; justify-self: center }
 .sliders { display: grid; gap: 0.5rem }
 .sliders label { display: grid; grid-template-columns: 2.4rem minmax(0, 1fr) 4.2rem; align-items: center; gap: 0.4rem }
 .sliders label > * { grid-area: auto }
@@ -120,7 +123,7 @@ button:not(.primary, .danger, .plain, :disabled):hover { background: var(--line)
 /* The guide */
 
 .guide { display: grid; gap: 0.6rem; padding: 1rem; border: 1px solid var(--line); border-radius: var(--radius); outline: none }
-.guide h2 { font-size: 1.15rem }
+.guide h2 { font-size: 1.25rem }
 .guide p { color: var(--sage) }
 .guide.won { border-color: var(--trail); background: var(--leaf); text-align: center }
 .grub { width: 9rem; justify-self: center }
@@ -134,16 +137,24 @@ button:not(.primary, .danger, .plain, :disabled):hover { background: var(--line)
 
 /* Smaller screens */
 
-@media (width < 68rem) {
-  main { grid-template: "header header" auto "stage knife" auto "finds knife" 1fr / minmax(0, 1fr) 16rem }
+@media (width < 62rem) {
+  main { grid-template: "header header" auto "stage knife" auto "finds knife" 1fr / minmax(0, 1fr) 15rem }
+  h1 em { display: inline; font-size: 1.6rem }
   .molds { grid-template-columns: repeat(8, 1fr) }
+  .molds svg { width: 1.5rem; height: 1.5rem }
+  .marks text { font-size: 10px }
 }
 
 @media (width < 44rem) {
-  main { grid-template: "header" "stage" "knife" "finds" 1fr / minmax(0, 1fr); padding: 1rem 0.75rem }
-  h1 em { display: inline; font-size: 1.5rem }
+  main { grid-template: "header" "stage" "knife" "finds" 1fr / minmax(0, 1fr); gap: 0.6rem; padding: 0.75rem }
+  main > header, .stage { gap: 0.4rem }
   .molds { grid-template-columns: repeat(4, 1fr) }
-  .molds svg { width: 1.5rem; height: 1.5rem }
+  .remark { font-size: 0.9rem }
+
+  /* The sliders have to be on the screen together with the slice. */
+  .knife { grid-template-columns: 6.5rem minmax(0, 1fr); gap: 0.6rem; align-items: center }
+  .tools, .guide { grid-column: 1 / -1 }
+  .tools { order: 1 }
 }
 
 @media (prefers-reduced-motion: reduce) {

@@ -55,7 +55,15 @@ test "the picture follows the knife, both at once and when it has sharpened" {
   tab.type("Push", "87")
   wait(1s)
 
-  // This is 1.4 times the board's 624 pixels.
-  expect tab.attribute(css("#slice"), "width") == "873"
+  pixels = (1.4 * tab.bounding_box(css("#slice")).width.round()).floor()
+  expect tab.attribute(css("#slice"), "width") == pixels.to_fixed(0)
   expect color_seen(tab, 0.0, 0.0) == "green" and color_seen(tab, 85.0, 0.0) == "clear"
+}
+
+test "on a phone, the slice and the sliders are on the first screen" {
+  set_time_limit(2m)
+  tab = open_ripe()
+  tab.resize(390, 844)
+  sliders = tab.bounding_box(css(".sliders"))
+  expect sliders.y + sliders.height <= 844.0 and not tab.overflows_horizontally(css("html"))
 }

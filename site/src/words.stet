@@ -32,14 +32,18 @@ pub fn on_pinning(find: Find, before: Tally) -> Text {
 
 pub fn advice(next: Find) -> Text {
   match next {
-    :stretch(0) => "Click the brown hole in the rind to pin the start of the tunnel."
+    :stretch(0) =>
+      "The tunnel has {stretch_count} stretches. Click the brown hole in the rind to pin the first."
     :stretch(last) => "From your pin in stretch {last}, push or tilt a little at a time. Keep the hole in sight, and pin it again farther along."
     else =>
       "The tunnel ends in a round den, just past stretch {stretch_count}. Pin whoever is home."
   }
 }
 
-pub fn ending(tunnel_mm: F64, tally: Tally) -> Text {
-  pinned = "{tally.seeds().with_noun("seed", "seeds")} and {tally.chambers().with_noun("chamber", "chambers")}"
-  "You followed {(tunnel_mm / 10.0).to_fixed(0)} cm of tunnel, and pinned {pinned} on the way."
+pub fn ending(tunnel_mm: F64, seeds_left: Int) -> Text {
+  followed = "You followed {(tunnel_mm / 10.0).to_fixed(0)} cm of tunnel"
+  if seeds_left == 0 { return "{followed}, and found every seed." }
+  "{followed}, and have {seeds_left.with_noun("seed", "seeds")} left to find."
 }
+
+expect ending(304.0, 0) == "You followed 30 cm of tunnel, and found every seed."

@@ -52,7 +52,7 @@ fn burrow_color(beads: [Ball], nearest: Size, point: Vector) -> Color {
 
 // The grub lies curled in its den, in segments that shrink toward its tail.
 const grub_segments = List.filled_by(10, i => {
-  angle = 0.7 + 0.52 * F64(i)
+  angle = 2.6 + 0.52 * F64(i)
   (Vector(angle.cos(), angle.sin(), 0.0).times(0.44), 0.31 - 0.0016 * F64(i * i))
 })
 
@@ -64,7 +64,7 @@ fn grub_color(offset: Vector) -> Color? {
       return hex(0xfffbe8).mix(hex(0xcdb183), ramp(level, 0.6, 1.05))
     }
 
-    is_eye = Vector(offset.x - center.x - 0.08, offset.y - center.y - 0.03, offset.z / 3.0).length()
+    is_eye = Vector(offset.x - center.x - 0.05, offset.y - center.y - 0.08, offset.z / 3.0).length()
       < 0.075
     return if is_eye {
       hex(0x1a0f08)

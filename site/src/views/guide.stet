@@ -29,5 +29,7 @@ view Ending() {
     <path d="M93 18v2M103 18v2M93 26q5 4 10 0"/>
   </svg>
   <h2>"You tracked down the grub!"</h2>
-  <p>{words.ending(garden.fruit.tunnel_length(), hunt.tally)}</p>
+  <p>
+    {words.ending(garden.fruit.tunnel_length(), garden.fruit.seeds.all.size - hunt.tally.seeds())}
+  </p>
 }

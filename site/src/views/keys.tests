@@ -31,3 +31,13 @@ test "the keys do nothing while their list is open" {
   for name in "e escape d".words() { tab.press(name) }
   expect readings(tab) == ["0 mm", "3°", "0°"] and not tab.is_visible("Push the knife in")
 }
+
+test "a key that's held down goes on pushing" {
+  set_time_limit(2m)
+  tab = open_ripe()
+  tab.key_down("e")
+  tab.key_repeat("e")
+  tab.key_repeat("e")
+  tab.key_up("e")
+  expect readings(tab)[0] == "6 mm"
+}
