@@ -4,10 +4,11 @@ import ./knife { Knife }
 import ./paint/outside
 import ./paint/slice { Side }
 
-// While things move, a scene is drawn small enough to keep up with them.
-pub table Scene | rough: Side {
-  slice         | 320
-  outside       | 112
+// While things move, a scene is drawn small enough to keep up with them. The view from outside
+// also pauses between pictures, which leaves more time for the slice.
+pub table Scene | rough: Side | pause: Duration? {
+  slice         | 320         | none
+  outside       | 112         | 60ms
 }
 
 // A melon that stays in the Wasm, so that it needn't be grown again for each picture.

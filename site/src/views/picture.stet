@@ -17,6 +17,7 @@ pub view Picture(scene: Scene, recipe: Recipe, knife: Knife, label: Str) {
       await next_draw()
       drawn = copy knife
       show(scene, engine.draw(scene, model, drawn, scene.rough), scene.rough)
+      if scene.pause is some(pause) { await sleep(pause) }
       await until knife != drawn
     }
   }
