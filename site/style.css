@@ -61,7 +61,7 @@ kbd kbd { background: var(--line); color: var(--cream); font-size: 0.9rem }
 
 .board {
   position: relative;
-  width: min(100%, max(100dvh - 10rem, 18rem));
+  width: min(100%, max(100dvh - 8.5rem, 18rem));
   aspect-ratio: 1;
   border-radius: 50%;
   background: radial-gradient(closest-side, #12291f 60%, #0a1914);
@@ -136,6 +136,11 @@ kbd kbd { background: var(--line); color: var(--cream); font-size: 0.9rem }
 @keyframes trace { from { stroke-dashoffset: 1 } }
 
 /* Smaller screens */
+
+/* In a short window the sides scroll, and the board stays in view. */
+@media (width >= 62rem) {
+  .stage { position: sticky; top: 1.25rem; height: calc(100dvh - 2.5rem) }
+}
 
 @media (width < 62rem) {
   main { grid-template: "header header" auto "stage knife" auto "finds knife" 1fr / minmax(0, 1fr) 15rem }
