@@ -64,9 +64,9 @@ proof fn triangle(a: Int, b: Int, c: Int, x: Int, y: Int, z: Int, r: Int, s: Int
 
   (first, second) = (a * a + b * b + c * c, x * x + y * y + z * z)
   dot = a * x + b * y + c * z
+  (i, j, k) = (b * z - c * y, c * x - a * z, a * y - b * x)
 
   // This is Lagrange's identity, in which (i, j, k) is the cross product.
-  (i, j, k) = (b * z - c * y, c * x - a * z, a * y - b * x)
   prove first * second == dot * dot + i * i + j * j + k * k
   root_of_product(dot, first, second, r, s)
 }

@@ -8,7 +8,7 @@ import ./plan { avoids_chambers, is_under_rind }
 import ./tunnel { Tunnel, entry_beads }
 import ./vector { Vector }
 
-pub const bead_spacing = 2.0
+const bead_spacing = 2.0
 const fewest_beads = 144
 const most_beads = 200
 const bead_radius = 4.5

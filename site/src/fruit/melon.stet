@@ -35,7 +35,7 @@ fn Melon.unripe(form: Form, number: Number) -> Melon {
 }
 
 pub fn Melon.ripe(mold: Mold, number: Number) -> Melon {
-  claim result.tunnel is not none
+  claim result.tunnel is some(dug) and result.beads() == dug.beads
 
   var rng = random.new(number)
   form = Form { mold }

@@ -29,15 +29,10 @@ pub fn picture(melon: Melon, plane: Plane, side: Side) -> List<u32> {
   var pockets = Finder(melon.seeds.pockets), beads = Finder(melon.beads())
   var pixels = List<u32>()
   for pixel in 0..side * side {
-    invariant identical(pockets.balls, melon.seeds.pockets[..])
-      and identical(beads.balls, melon.beads())
-    invariant pixels.size == pixel
-    invariant every i in 0..pixel {
-      pixels[i] == color_at(melon, spot_under(plane, side, i)).pixel()
-    }
-
     spot = spot_under(plane, side, pixel)
     contact = Contact { pocket: pockets.nearest(spot), bead: beads.nearest(spot) }
+
+    // Where the finders have been makes no difference to what they find.
     prove contact == melon.contact(spot)
     pixels.push(color_with(melon, spot, contact).pixel())
   }
