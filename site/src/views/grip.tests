@@ -50,3 +50,13 @@ test "a touch that's interrupted is no tap, and the next finger starts afresh" {
   tab.finger_move(board, 68.0, 0.0, finger: 2)
   expect readings(tab) == ["0 mm", "50°", "0°"]
 }
+
+test "a drag with Shift pushes the knife" {
+  set_time_limit(2m)
+  tab = open_ripe()
+  tab.key_down("shift")
+  tab.point_at(board, 0.0, 0.0)
+  tab.pointer_down()
+  tab.point_at(board, 20.0, -40.0)
+  expect readings(tab) == ["20 mm", "0°", "0°"]
+}
