@@ -89,9 +89,8 @@ pub fn Tally.next_on_trail(self) -> Find? {
 // The thread that joins the pins in the tunnel, in the order that the grub passed them. It breaks
 // wherever a stretch has no pin, so it only shows what the visitor has found.
 pub fn thread(melon: Melon, pins: [Pin]) -> List<(Vector, Vector)> {
-  stops = pins
-    .filter_map(pin => (try melon.contact(Spot.near(pin.cut.pivot)).bead, pin.cut.pivot))
-    .sorted_by(stop => stop.0)
+  stops =
+    pins.filter_map(pin => (try beads_before(melon, pin), pin.cut.pivot)).sorted_by(stop => stop.0)
 
   var lengths = List<(Vector, Vector)>()
   for i in 1..stops.size {
@@ -100,4 +99,9 @@ pub fn thread(melon: Melon, pins: [Pin]) -> List<(Vector, Vector)> {
   }
 
   lengths
+}
+
+// The grub comes after every bead, as if it were a stretch of its own.
+fn beads_before(melon: Melon, pin: Pin) -> Size? {
+  if pin.find == :grub { melon.beads().size } else { melon.contact(Spot.near(pin.cut.pivot)).bead }
 }

@@ -52,3 +52,11 @@ test "the thread joins pins in the tunnel's order, and breaks at a stretch that 
   expect thread(grown, placed) == [(path[5], path[12]), (path[12], path[30])]
   expect thread(grown, []).is_empty()
 }
+
+test "the thread doesn't jump to the grub over a last stretch that has no pin" {
+  grown = Melon.ripe(:box, 1)
+  path = grown.beads().map(bead => bead.center.point())
+  placed =
+    [path[path.size - 25], path[path.size - 1]].filter_map(pivot => aim(grown, Knife { pivot }))
+  expect placed.map(pin => pin.find) == [:stretch(6), :grub] and thread(grown, placed).is_empty()
+}
