@@ -1,5 +1,5 @@
 import test_tabs { css, wait }
-import ../helpers { click_slice, color_seen, counts, open_ripe, ripen }
+import ../helpers { click_slice, color_seen, counts, open_ripe, readings, ripen }
 
 with test_tabs
 
@@ -47,4 +47,31 @@ test "the page works on when what's saved can't be read" {
   tab.store(:local, "plots", `{"by_mold":{"box":{"number":1000}}}`)
   click_slice(tab, 0.0, -22.0)
   expect tab.texts(css(".specimen")) == ["Box melon no. 1"] and counts(tab)[1] == "1 of 3"
+}
+
+// This is how the first version of the page saved a pin.
+fn saved_pin(x: F64, y: F64, z: F64) -> Text {
+  `{"pivot":{"x":` + "{x}" + `,"y":` + "{y}" + `,"z":` + "{z}" + `},"turn":20,"tilt":-5}`
+}
+
+test "a save from the first version still has its finds" {
+  set_time_limit(2m)
+  pinned = [
+    saved_pin(55.64, -15.46, 43.84),
+    saved_pin(57.61, -35.7, -53.58),
+    saved_pin(37.25, -9.47, 34.83),
+  ].join(",")
+  tab = open_ripe()
+  tab.store(
+    :local,
+    "plots",
+    `{"last_chosen":"star","by_mold":{"star":{"number":76,"pinned":[` + pinned + `]}}}`,
+  )
+  tab.reload()
+  ripen()
+  expect tab.texts(css(".specimen")) == ["Star melon no. 76"] and tab.count(css(".found")) == 3
+  for name in ["the grub", "stretch 3", "seed 41"] { expect tab.is_enabled("Go back to {name}") }
+  tab.click("Go back to seed 41")
+  wait(2s)
+  expect readings(tab) == ["-46 mm", "20°", "-5°"]
 }
