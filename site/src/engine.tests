@@ -1,16 +1,19 @@
 import test_tabs { css, wait }
+import ./fruit/mold { Mold }
 import ./helpers { click_point, color_seen, open_ripe, ripen, said }
 
 with test_tabs
 
-// The picture's melon is grown in Wasm, and the pins' melon in JavaScript. A single rounding that
-// differed would send the grub another way.
+// The scripts in site/test compare every melon in JavaScript and Wasm. This shows that the page
+// asks them both for the same one.
 test "the picture and the pins have the grub in the same place" {
   set_time_limit(2m)
-  beads = Melon.ripe(:twist, 1).beads().map(bead => bead.center.point())
+  (shape, number) = each((Mold.twist, 1), (Mold.crescent, 2), (Mold.pyramid, 3))
+  beads = Melon.ripe(shape, number).beads().map(bead => bead.center.point())
   den = beads[beads.size - 1]
   tab = open_ripe()
-  tab.click("Twist")
+  tab.click(shape.label)
+  for _ in 1..number { tab.click("New melon") }
   ripen()
   tab.type("Push", (-den.z).to_fixed(0))
   wait(1s)
