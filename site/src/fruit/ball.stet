@@ -3,7 +3,7 @@
 import ./vector { Vector }
 
 const steps_per_mm = 100.0
-const limit = 100_000
+pub const limit = 100_000
 
 pub type Coordinate = Int where -limit <= it <= limit
 pub type Radius = Int where 0 <= it <= limit
@@ -29,6 +29,9 @@ pub fn Spot.squared_distance(self, other: Spot) -> Int {
 pub fn Ball.around(point: Vector, mm: F64) -> Ball {
   Ball { center: Spot.near(point), radius: to_steps(mm).abs() }
 }
+
+// This rounds down, where Ball.around rounds to the nearest step.
+pub fn radius_within(mm: F64) -> Radius { (mm * steps_per_mm).floor().to_int_clamped(0, limit) }
 
 pub fn Ball.radius_mm(self) -> F64 { F64(@radius) / steps_per_mm }
 

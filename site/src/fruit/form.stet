@@ -23,6 +23,19 @@ pub fn Form.from_plan(self, place: Vector) -> Vector {
   @mold.bend(place.times(place.length() / max(@gauge(place), 1e-12)))
 }
 
+// However a mold squeezes its ripe fruit, a length of 1 in the plan is at least this many
+// millimeters long, out to a level of 1.2. Each figure is a tenth under the least that was
+// measured.
+pub table least_scale(mold: Mold) -> F64 {
+  :box      => 70.0
+  :heart    => 60.0
+  :star     => 49.0
+  :pyramid  => 40.0
+  :twist    => 41.0
+  :crescent => 34.0
+  :globe    => 100.0
+}
+
 // Where the skin crosses the plane z = 0, at `angle` radians round the fruit's heart.
 pub fn Form.rim(self, angle: F64) -> Vector {
   var inside = @from_plan(Vector {})

@@ -45,3 +45,18 @@ test "a melon from the box has flat sides" {
     expect form.level(Vector(88.5, y, 20.0)) < 1.0 < form.level(Vector(89.5, y, 20.0))
   }
 }
+
+test "no mold squeezes the plan past its least scale" {
+  form = Form { mold: each(Mold.all) }
+  ways = directions()
+  for i, direction in ways {
+    for j, level in [0.001, 0.4, 0.8, 1.0, 1.2] {
+      place = direction.times(level)
+      point = form.from_plan(place)
+      for k in 0..20 {
+        moved = point.plus(ways[(100 * i + 20 * j + k) % ways.size].times(0.01))
+        expect form.to_plan(moved).distance(place) * least_scale(form.mold) < 0.95 * 0.01
+      }
+    }
+  }
+}

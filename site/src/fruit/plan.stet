@@ -41,7 +41,7 @@ pub fn LobePlace.chamber_level(self) -> F64 {
 }
 
 // The distance to a box round the lobe's chamber.
-fn LobePlace.chamber_clearance(self) -> F64 {
+pub fn LobePlace.chamber_clearance(self) -> F64 {
   past = Vector((@out - chamber_middle).abs(), @side.abs(), @along.abs()).minus(chamber_size)
   Vector(max(past.x, 0.0), max(past.y, 0.0), max(past.z, 0.0)).length()
 }

@@ -1,0 +1,43 @@
+import random
+import ./mold { Mold }
+import ./plan { is_under_rind }
+import ./vector { Vector }
+
+test "the room round a spot is clear right out to its wall" {
+  (form, zone) = (Form { mold: each(Mold.all) }, each(Zone.all))
+  var rng = random.new(1)
+  ways = List.filled_by(1500, _ => Vector(rng.normal(), rng.normal(), rng.normal()).unit())
+  for way in ways {
+    center = Spot.near(form.from_plan(way.times(1.3 * rng.float())))
+    room = room_around(form, zone, center) else continue
+    for _ in 0..30 {
+      wall = center.point().plus(ways[rng.below(ways.size)].times(room.radius_mm()))
+      expect allows(zone, layer_at(form.to_plan(wall)))
+    }
+  }
+}
+
+fn zones_that_fit(y: F64) -> List<Zone> {
+  Zone.all.filter(zone => fits(Form { mold: :box }, zone, Ball.around(Vector { y }, 5.0)))
+}
+
+// The box's flesh ends 78.3 mm from its middle, its skin at 89 mm, and its lowest chamber at 38.3.
+test zones_that_fit {
+  73.2  => [:under_rind, :under_skin, :open_to_air]
+  73.4  => [:under_skin, :open_to_air]
+  83.9  => [:under_skin, :open_to_air]
+  84.1  => [:open_to_air]
+  -43.4 => [:under_rind, :under_skin, :open_to_air]
+  -43.2 => []
+}
+
+test "a ball doesn't fit if the rind bulges into it between the probes" {
+  (star, den) = (Form { mold: :star }, Ball.around(Vector(55.64, -15.46, 43.84), 11.0))
+  bulge = Spot.near(Vector(65.66, -19.89, 44.57))
+  expect den.holds(bulge) and layer_of(star, bulge) == :rind
+  expect is_under_rind(star, den) and not fits(star, :under_rind, den)
+}
+
+test "a ball doesn't fit if it swallows a chamber, though its wall and its center are flesh" {
+  expect not fits(Form { mold: :globe }, :under_rind, Ball.around(Vector {}, 80.0))
+}
