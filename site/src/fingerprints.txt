@@ -74,7 +74,7 @@ no box      heart    star     pyramid  twist    crescent globe
 73 51411b39 db852a72 9f77559b ed184e89 1f258eb1 8a8ce417 aa5e669a
 74 62df0ccc 554d18e4 60fba5da f1a0761c d5298cad 44952836 168fca37
 75 2d57ca5e 5677a4ec 8409fe6e bf909f58 57f72dc7 b6c24691 f2781bc7
-76 f06aea06 0bfcf2e2 00e34c88 cbabbfa9 c652000c 32992fa3 50ff5067
+76 f06aea06 0bfcf2e2 2f2d1aae cbabbfa9 c652000c 32992fa3 50ff5067
 77 f814b053 91ffabc1 afe328d6 d18a0b08 b34197b3 d850279a 86d040dd
 78 089270e5 ecd3a58f fc0d962c 6e30b598 0c1e7307 7b8ee606 1ea637f8
 79 b70db2d1 f29c001a 75e4174b d9267ce8 d09f3542 dd1e83e6 9c32ba5b

@@ -11,23 +11,35 @@ pub spec fn Block.holds(self, spot: Spot) -> Bool {
 }
 
 pub fn Block.around(ball: Ball) -> Block {
-  claim every spot: Spot { if ball.holds(spot) { result.holds(spot) } }
+  claim every spot: Spot {
+    if ball.holds(spot) { result.holds(spot) }
+  }
 
   Ball { center, radius } = ball
-  Block { x: Span.around(center.x, radius), y: Span.around(center.y, radius), z: Span.around(center.z, radius) }
+  Block {
+    x: Span.around(center.x, radius),
+    y: Span.around(center.y, radius),
+    z: Span.around(center.z, radius),
+  }
 }
 
 pub fn Block.middle(self) -> Spot { Spot { x: @x.middle(), y: @y.middle(), z: @z.middle() } }
 
 pub fn Block.misses(self, ball: Ball) -> Bool {
-  claim if result { every spot: Spot { not (@holds(spot) and ball.holds(spot)) } }
+  claim if result {
+    every spot: Spot { not (@holds(spot) and ball.holds(spot)) }
+  }
 
   Spot { x, y, z } = ball.center
   not ball.holds(Spot { x: @x.nearest(x), y: @y.nearest(y), z: @z.nearest(z) })
 }
 
 pub fn Block.is_inside(self, ball: Ball) -> Bool {
-  claim if result { every spot: Spot { if @holds(spot) { ball.holds(spot) } } }
+  claim if result {
+    every spot: Spot {
+      if @holds(spot) { ball.holds(spot) }
+    }
+  }
 
   Spot { x, y, z } = ball.center
   ball.holds(Spot { x: @x.farthest(x), y: @y.farthest(y), z: @z.farthest(z) })
@@ -35,7 +47,9 @@ pub fn Block.is_inside(self, ball: Ball) -> Bool {
 
 // Cuts across the longest side.
 pub fn Block.halves(self) -> (Block, Block) {
-  claim every spot: Spot { @holds(spot) == (result.0.holds(spot) or result.1.holds(spot)) }
+  claim every spot: Spot {
+    @holds(spot) == (result.0.holds(spot) or result.1.holds(spot))
+  }
 
   if @x.width() >= max(@y.width(), @z.width()) {
     (Block { ..self, x: @x.lower_half() }, Block { ..self, x: @x.upper_half() })

@@ -5,6 +5,7 @@ import random { Rng }
 import ./ball { Ball }
 import ./form { Form }
 import ./plan { avoids_chambers, is_under_rind }
+import ./room { fits }
 import ./tunnel { Tunnel, entry_beads }
 import ./vector { Vector }
 
@@ -13,6 +14,7 @@ const fewest_beads = 144
 const most_beads = 200
 const bead_radius = 4.5
 const den_radius = 11.0
+const most_trimmed = 50  // A den may lose this many hundredths of a millimeter to make it fit.
 const arc_beads = 8
 const patience = 30  // After trying this many arcs, the grub backs up a little.
 const most_arcs = 600
@@ -41,6 +43,7 @@ fn propose(form: Form, pockets: [Ball], edit rng: Rng) -> List<Ball>? {
   for arc in 1..=most_arcs {
     attempt.try_arc(edit rng)
     if attempt.bites.size >= fewest_beads and attempt.try_den(edit rng) {
+      attempt.trim_den()
       return attempt.bites.map(bite => bite.ball)
     }
 
@@ -80,6 +83,16 @@ fn Dig.try_den(edit self, edit rng: Rng) -> Bool {
   // The first cut mustn't give the den away.
   if @bites[@bites.size - 1].ball.center.point().z.abs() < 2.0 * den_radius { return false }
   @bite(random_direction(edit rng).times(0.7), den_radius, 0.8 * den_radius)
+}
+
+// A den is so wide that the rind can bulge in between its probes. Digging it somewhere else would
+// move the grub away from saved pins, so it's made a little smaller.
+fn Dig.trim_den(edit self) {
+  edit den = @bites[@bites.size - 1].ball
+  for _ in 0..most_trimmed {
+    if fits(@form, :under_rind, den) { return }
+    den.radius -= 1
+  }
 }
 
 fn Dig.back_up(edit self, arcs: Int) {

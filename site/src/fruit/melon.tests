@@ -45,3 +45,10 @@ test "the first cut shows the tunnel's mouth, and never the den" {
   beads = Melon.ripe(each(Mold.all), each(1..=5)).beads().map(bead => bead.center.point())
   expect beads[1].z.abs() < 2.0 and beads[beads.size - 1].z.abs() > 11.0
 }
+
+test "the den of Star no. 76, which once cut into the rind, is smaller but hasn't moved" {
+  grown = Melon.ripe(:star, 76)
+  expect grown.tissue_at(Spot.near(Vector(65.66, -19.89, 44.57))) == :rind
+  expect grown.beads().last() == Ball.around(Vector(55.64, -15.46, 43.84), 10.68)
+  expect grown.beads().size == 145
+}

@@ -46,6 +46,8 @@ pub fn LobePlace.chamber_clearance(self) -> F64 {
   Vector(max(past.x, 0.0), max(past.y, 0.0), max(past.z, 0.0)).length()
 }
 
+// Probes only steer the grub, and room.stet has the last word on its route.
+//
 // A chamber's edge is thin enough to slip between two probes. So it has to be farther from the
 // ball's center than any probe is.
 pub fn avoids_chambers(form: Form, ball: Ball) -> Bool {

@@ -2,7 +2,7 @@
 // here can become a Tunnel.
 import ./ball { Ball, Spot, apart_balls_share_nothing }
 import ./form { Form }
-import ./plan { avoids_chambers, is_under_rind }
+import ./room { Zone, fits, layer_of, rooms_are_clear }
 
 // The first beads cross the rind, so they can't be all in the flesh.
 pub const entry_beads = 16
@@ -20,8 +20,7 @@ spec fn is_sound(form: Form, pockets: [Ball], beads: [Ball]) -> Bool {
   beads.size > entry_beads
     and is_outside(form, beads[0].center)
     and (every i in 1..beads.size { beads[i].holds(beads[i - 1].center) })
-    and (every i in 0..beads.size { avoids_chambers(form, beads[i]) })
-    and (every i in entry_beads..beads.size { is_under_rind(form, beads[i]) })
+    and (every i in 0..beads.size { fits(form, zone_of(i), beads[i]) })
     and every i in 0..beads.size {
       every pocket in pockets { beads[i].is_apart(pocket) }
     }
@@ -35,12 +34,15 @@ pub fn Tunnel.checked(form: Form, pockets: [Ball], beads: [Ball]) -> Tunnel? {
   if beads.size <= entry_beads or not is_outside(form, beads[0].center) { return none }
   for i, bead in beads {
     if i > 0 and not bead.holds(beads[i - 1].center) { return none }
-    if not avoids_chambers(form, bead) { return none }
-    if i >= entry_beads and not is_under_rind(form, bead) { return none }
+    if not fits(form, zone_of(i), bead) { return none }
     if not pockets.all(pocket => bead.is_apart(pocket)) { return none }
   }
 
   Tunnel { form, pockets, beads }
+}
+
+fn zone_of(bead: Size) -> Zone {
+  if bead < entry_beads { :open_to_air } else { :under_rind }
 }
 
 fn is_outside(form: Form, spot: Spot) -> Bool { form.level(spot.point()) > 1.0 }
@@ -50,4 +52,12 @@ pub proof fn never_cuts_a_seed(tunnel: Tunnel, bead: Size, seed: Size, spot: Spo
   claim not (tunnel.beads[bead].holds(spot) and tunnel.pockets[seed].holds(spot))
 
   apart_balls_share_nothing(tunnel.beads[bead], tunnel.pockets[seed], spot)
+}
+
+// The grub never broke into a chamber, and once it was through the rind it ate only flesh.
+pub proof fn goes_through_flesh(tunnel: Tunnel, bead: Size, spot: Spot) {
+  require rooms_are_clear(tunnel.form)
+  require bead < tunnel.beads.size, tunnel.beads[bead].holds(spot)
+  claim layer_of(tunnel.form, spot) is not :chamber(_)
+  claim if bead >= entry_beads { layer_of(tunnel.form, spot) == :flesh }
 }

@@ -28,3 +28,12 @@ test "a tunnel may pass a seed, but not graze it" {
 }
 
 test "a tunnel can't break into a chamber" { expect Tunnel.checked(box, [], shaft(55)) is none }
+
+test "past its entry, a tunnel can't touch the rind" {
+  // This bead is 20.3 mm under the rind.
+  var beads = shaft(25)
+  beads[entry_beads].radius = 2020
+  expect Tunnel.checked(box, [], beads) is not none
+  beads[entry_beads].radius = 2040
+  expect Tunnel.checked(box, [], beads) is none
+}
