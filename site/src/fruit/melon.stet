@@ -6,8 +6,9 @@ import ./finder { nearest }
 import ./form { Form }
 import ./mold { Mold }
 import ./plan { layer_at }
+import ./room { rooms_are_clear }
 import ./seeds { Seeds, no_spot_is_in_two_seeds }
-import ./tunnel { Tunnel, never_cuts_a_seed }
+import ./tunnel { Tunnel, goes_through_flesh, mouth_beads, never_cuts_a_seed }
 
 // A mold and a number always give the same melon. There are few enough for a test to grow them all.
 pub const last_number = 99
@@ -26,6 +27,9 @@ pub data Recipe { form: Form, number: Number }
 
 // The grub doesn't come until the fruit is ripe.
 pub fn Recipe.grow(self) -> Melon {
+  claim result.form.mold == @form.mold
+  claim result.beads().is_empty() == (@form.ripeness < 1.0)
+
   if @form.ripeness < 1.0 { Melon.unripe(@form, @number) } else { Melon.ripe(@form.mold, @number) }
 }
 
@@ -36,6 +40,7 @@ fn Melon.unripe(form: Form, number: Number) -> Melon {
 
 pub fn Melon.ripe(mold: Mold, number: Number) -> Melon {
   claim result.tunnel is some(dug) and result.beads() == dug.beads
+  claim identical(result.form, Form { mold })
 
   var rng = random.new(number)
   form = Form { mold }
@@ -95,4 +100,16 @@ pub proof fn the_tunnel_is_open(melon: Melon, bead: Size, spot: Spot) {
   if melon.tunnel is some(dug) and melon.contact(spot).pocket is some(id) {
     never_cuts_a_seed(dug, bead, id, spot)
   }
+}
+
+// The tunnel starts in the open air, never comes out into it again, and ends in the den.
+pub proof fn the_tunnel_leads_to_the_den(melon: Melon, bead: Size, spot: Spot) {
+  require rooms_are_clear(melon.form)
+  require bead < melon.beads().size, melon.beads()[bead].holds(spot)
+  claim if bead == 0 and spot == melon.beads()[0].center { melon.tissue_at(spot) == :air }
+  claim if bead >= mouth_beads { melon.tissue_at(spot) is :tunnel(_) | :den }
+  claim if bead == melon.beads().size - 1 { melon.tissue_at(spot) == :den }
+
+  the_tunnel_is_open(melon, bead, spot)
+  if melon.tunnel is some(dug) { goes_through_flesh(dug, bead, spot) }
 }
