@@ -41,9 +41,16 @@ pub fn LobePlace.chamber_level(self) -> F64 {
 }
 
 // The distance to a box round the lobe's chamber.
-pub fn LobePlace.chamber_clearance(self) -> F64 {
+fn LobePlace.chamber_clearance(self) -> F64 {
   past = Vector((@out - chamber_middle).abs(), @side.abs(), @along.abs()).minus(chamber_size)
   Vector(max(past.x, 0.0), max(past.y, 0.0), max(past.z, 0.0)).length()
+}
+
+// No chamber is nearer than this. From the side a chamber is an ellipse, which the corners of its
+// box reach well past.
+pub fn LobePlace.chamber_gap(self) -> F64 {
+  oval = Vector((@out - chamber_middle) / chamber_size.x, 0.0, @along / chamber_size.z).length()
+  max(@chamber_clearance(), (oval - 1.0) * chamber_size.x)
 }
 
 // Probes only steer the grub, and room.stet has the last word on its route.

@@ -28,7 +28,7 @@ fn room_around(form: Form, zone: Zone, spot: Spot) -> Ball? {
 
   if form.ripeness != 1.0 { return none }
   place = form.to_plan(spot.point())
-  gap = min(zone.highest_level - place.length(), in_lobe(place).chamber_clearance())
+  gap = min(zone.highest_level - place.length(), in_lobe(place).chamber_gap())
   if gap > 0.0 {
     Ball { center: spot, radius: radius_within(gap * least_scale(form.mold)) }
   } else {

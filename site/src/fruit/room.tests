@@ -41,3 +41,14 @@ test "a ball doesn't fit if the rind bulges into it between the probes" {
 test "a ball doesn't fit if it swallows a chamber, though its wall and its center are flesh" {
   expect not fits(Form { mold: :globe }, :under_rind, Ball.around(Vector {}, 80.0))
 }
+
+test "no place is nearer to a chamber than its gap says" {
+  var rng = random.new(1)
+  places = List.filled_by(20_000, _ => Vector(rng.normal(), rng.normal(), rng.normal()).times(0.3))
+  hollow = places.filter(place => layer_at(place) is :chamber(_))
+  expect hollow.size > 1000
+  for place in places[..2000] {
+    gap = in_lobe(place).chamber_gap()
+    expect hollow.all(other => other.distance(place) >= gap)
+  }
+}

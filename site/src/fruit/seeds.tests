@@ -1,5 +1,7 @@
+import ./melon { last_number }
 import ./mold { Mold }
 import ./plan
+import ./room { fits, layer_of }
 
 fn sown_in(mold: Mold, number: Int) -> Seeds {
   var rng = random.new(number)
@@ -37,6 +39,75 @@ test "a seed's coat is inside its pocket, so none of it is clipped" {
     for _ in 0..30 {
       edge = Vector(rng.normal(), rng.normal(), rng.normal()).unit().times(pocket.radius_mm())
       expect seeds.level(id, Spot.near(pocket.center.point().plus(edge))) > 1.0
+    }
+  }
+}
+
+// A pocket may reach into the rind though its seed doesn't, so these balls hug the seed more
+// closely. Each has how far outward and sideways it is, and its radius, as shares of the pocket's.
+const husk_shape = [
+  (-0.5, 0.0, 0.41), (-0.08, 0.0, 0.56), (0.25, -0.1, 0.485), (0.25, 0.1, 0.485),
+  (0.44, -0.08, 0.46), (0.44, 0.08, 0.46),
+]
+
+fn husk(seeds: Seeds, id: Size) -> List<Ball> {
+  (seed, pocket) = (seeds.all[id], seeds.pockets[id])
+  husk_shape.map(((out, side, radius)) => {
+    offset = seed.outward.times(out).plus(seed.outward.cross(seed.flat_side).times(side))
+    size = pocket.radius_mm()
+    Ball.around(pocket.center.point().plus(offset.times(size)), radius * size)
+  })
+}
+
+// The seed's last spot on a random line out from its center.
+fn spot_on_coat(seeds: Seeds, id: Size, edit rng: Rng) -> Spot {
+  pocket = seeds.pockets[id]
+  var inside = pocket.center.point()
+  var step = Vector(rng.normal(), rng.normal(), rng.normal()).unit().times(pocket.radius_mm())
+  for _ in 0..10 {
+    step = step.times(0.5)
+    if seeds.level(id, Spot.near(inside.plus(step))) <= 1.0 { inside = inside.plus(step) }
+  }
+
+  Spot.near(inside)
+}
+
+test "a seed is all inside its husk" {
+  seeds = sown_in(each(Mold.all), 1)
+  var rng = random.new(1)
+  for id in 0..seeds.all.size {
+    balls = husk(seeds, id)
+    for _ in 0..200 {
+      spot = spot_on_coat(seeds, id, edit rng)
+      expect balls.any(part => part.holds(spot))
+    }
+  }
+}
+
+test "the whole of every seed is in the flesh, in every ripe melon" {
+  set_time_limit(5m)
+  shape = each(Mold.all)
+  for number in 1..=last_number {
+    seeds = sown_in(shape, number)
+    for id in 0..seeds.all.size {
+      strays = husk(seeds, id).filter(part => not fits(Form { mold: shape }, :under_rind, part))
+      expect (number, id, strays) == (number, id, [])
+    }
+  }
+}
+
+test "the seeds stay in the flesh while the fruit swells" {
+  set_time_limit(2m)
+  shape = each(Mold.all)
+  for number in 1..=last_number {
+    form = Form { mold: shape, ripeness: F64(number - 1) / F64(last_number) }
+    var rng = random.new(number)
+    seeds = Seeds.sown(form, edit rng)
+    expect seeds.all.size == 105
+    for id in 0..seeds.all.size {
+      for _ in 0..10 {
+        expect layer_of(form, spot_on_coat(seeds, id, edit rng)) == :flesh
+      }
     }
   }
 }
