@@ -1,5 +1,7 @@
 import ./fruit/mold { Mold }
 
+const first = Melon.ripe(:box, 1)
+
 fn tally_of(finds: [Find]) -> Tally {
   Tally.of_pins(finds.map(find => Pin { cut: Knife {}, find }))
 }
@@ -23,6 +25,24 @@ test "a near miss slides in without leaving the slice, and a wide one finds noth
   pin = aim(grown, Knife { pivot: Vector { y: -41.0 } }) else panic("missed")
   expect pin.find == :chamber(0) and pin.cut.pivot.distance(Vector { y: -38.0 }) < 1e-9
   expect aim(grown, Knife { pivot: Vector { y: -42.0 } }) is none
+}
+
+test "at any angle, a pin slides at most 3 mm, and stays in the slice" (
+  turn: i16,
+  tilt: i16,
+  id: u8,
+) {
+  center = first.seeds.pockets[Int(id) % 105].center.point()
+  for mm in 0..12 {
+    held = Knife { pivot: center }.angled(F64(turn), F64(tilt)).pivot_moved(F64(mm), 0.0)
+    pin = aim(first, held) else {
+      expect mm > 4
+      continue
+    }
+
+    expect pin.cut.pivot.distance(held.pivot) < 3.0 + 1e-9
+    expect held.plane().locate(pin.cut.pivot).z.abs() < 1e-9
+  }
 }
 
 test "the stretches come in order, from the rind to the grub" {

@@ -1,16 +1,13 @@
 // What the visitor has found in the melon that's on the table.
 import ../hints
-import ../pins { Find, Pin, Tally, aim, find_at }
+import ../pins { Find, Tally, aim }
 import ../words
 import ./garden
 import ./hand
 
-// A pin is kept as its cut alone, and the melon says what it's in.
-pub live placed =
-  garden.plot.pinned.filter_map(cut => { Pin { cut, find: try find_at(garden.fruit, cut.pivot) } })
-
+pub live placed = pins.restore(garden.fruit, garden.plot.pinned)
 pub live tally = Tally.of_pins(@placed)
-pub live is_over = @tally.next_on_trail() is none
+pub live is_over = @tally.is_hunt_over()
 pub live thread = pins.thread(garden.fruit, @placed)
 
 pub var remark: Text = words.welcome
