@@ -21,6 +21,8 @@ data Ray { middle: Vector }
 fn Ray.at(self, distance: F64) -> Vector { @middle.minus(camera.normal.times(distance)) }
 
 pub fn picture(melon: Melon, plane: Plane, side: Side) -> List<u32> {
+  claim result.size == side * side
+
   List.filled_by(side * side, pixel => {
     (x, y) = position_of(pixel, side)
     color_along(Ray { middle: camera.point_at(x, y) }, melon, plane).pixel()

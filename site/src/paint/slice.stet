@@ -15,7 +15,7 @@ pub fn position_of(pixel: Size, side: Side) -> (F64, F64) {
   ((F64(pixel % side) + 0.5) * scale - reach, reach - (F64(pixel / side) + 0.5) * scale)
 }
 
-fn spot_under(plane: Plane, side: Side, pixel: Size) -> Spot {
+pub fn spot_under(plane: Plane, side: Side, pixel: Size) -> Spot {
   (x, y) = position_of(pixel, side)
   plane.spot_at(x, y)
 }
