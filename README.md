@@ -4,9 +4,10 @@ Pick a mold and watch a watermelon swell into it. Then glide a knife through the
 
 It's a web page written in Stet, and **Stet's pages are experimental.** This one has been tried only in Chromium.
 
-    stet run --watch    # serves it at http://127.0.0.1:8080
-    stet test           # runs the tests, which need Chromium
-    stet prove          # proves the claims
+    stet run --watch       # serves it at http://127.0.0.1:8080
+    stet test              # runs the tests, which need Chromium
+    stet test --scripts    # also grows every melon as JavaScript and as Wasm
+    stet prove             # proves the claims
 
 ## How to use it
 
@@ -23,21 +24,33 @@ The sliders move the knife too. The hunt is over when the grub and all eight str
 
 ## The rules that it keeps
 
-The proofs are about spots on a grid of hundredths of a millimeter, and about calls that return without a panic.
+The proofs are about spots on a grid of hundredths of a millimeter, and about calls that return without a panic. They stop at state/ and views/, which are only tested. There are only 693 ripe melons, so where a test covers "every melon", it grows them all.
 
 **Any two slices agree wherever they cross.**
-- Proved: every pixel of a slice has the color of the spot under it, and that color doesn't depend on the cut. So two pixels on the same spot match, at any angles and sizes.
-- Only tested: that the knife puts the right spot under each pixel, that the pixels reach the canvas, and that the view from outside shows the same cut face.
+- Proved: in the bytes that the engine draws for a slice, every pixel has the color of the spot under it, in the melon that was asked for. That color doesn't depend on the cut, so two pixels on the same spot match, at any angles and sizes.
+- Only tested: that the knife puts the right spot under each pixel, that the colors show what's there, that the bytes reach the canvas, and that the view from outside shows the same cut face.
 
 **A seed that's pinned from several angles counts as one.**
-- Proved: no two seeds share a spot, and any spot in a seed is found to be that seed. The tally holds each pinned thing exactly once, and its count of seeds rises only for a seed that it didn't have.
-- Only tested: turning a click into a spot, sliding a near miss into its target, and the figures on the page.
+- Proved: no two seeds share a spot, and any spot in a seed is found to be that seed. Any number of saved pins in one seed make a count of one. The tally holds each pinned thing exactly once, and its count of seeds rises only for a seed that it didn't have.
+- Only tested: the figures on the page.
 
-**The tunnel goes through flesh, round every seed, and unbroken from the rind to the grub.** It's a string of overlapping balls. A random search proposes routes, and the rule is checked on every melon that's grown.
-- Proved: a ripe melon's tunnel has passed that check. Its first ball is centered outside the skin, and each ball holds the center of the one before. No spot of it is in a seed, and nothing solid blocks it.
-- Only tested: that the search finds a route, for which a test grows all 693 melons, and that the grub is at the end. Keeping out of the chambers, and under the rind after the first 32 mm, is checked by 27 probes round each ball. That those are enough is only tested.
+**A pin is in the thing that it names, and the hunt ends with the trail.**
+- Proved: a pin is in the seed, chamber, stretch or den that it names, both when it's placed and when it's read back from its saved cut. A direct hit always gives a pin, right there. The hunt is over just when the den and each of the eight stretches hold a saved pin, and until then the next thing to find is the first without one.
+- Only tested: turning a click into a spot, that a near miss slides at most 3 mm and stays in the slice, and that the hints lead to the end in every melon.
 
-How the fruit swells and bends, the hints, the gestures and saving are only tested.
+**The tunnel goes through flesh, round every seed, and unbroken from the rind to the grub.** It's a string of overlapping balls. A random search proposes routes, and the rule is checked at run time on each melon that's grown.
+- Proved: a ripe melon's tunnel has passed that check. Its first ball is centered in the air, each ball holds the center of the one before, and the first 16 go ever deeper. The last ball, and no other, is big enough for a den. No spot of the tunnel is in a seed, and nothing solid blocks it.
+- Proved, supposing one thing: no spot of it is in a chamber, none after the first 6 balls is in the air, and none after the first 16 is in the rind. All of the last ball is the den.
+- The thing supposed is `rooms_are_clear`: that the program never overestimates how far a spot is from a chamber, the rind or the skin. It rests on a measured limit on how much each mold squeezes its fruit. Both are only tested, at many thousands of points in each mold.
+- Only tested, in every melon: that the search finds a route, that a walk down it meets air, tunnel and den in that order, and that it never runs into itself. A second look at each ball's wall, which doesn't use that estimate, finds it in the right layers. That the grub is painted in its den is tested in three melons.
+
+**Every seed lies wholly in the flesh.** This is only tested. In every melon, each seed is wrapped in balls that get the same check as the tunnel's. That those hold all of the seed is sampled, and so are the seeds of a fruit that's still swelling.
+
+**A mold and a number are the same melon for good, in the picture and under the pins.**
+- Proved: saving a pin adds just that pin, and pulling one removes only pins with that very cut. A new melon starts with no pins. None of these touches another mold's melon or pins.
+- Only tested: that every melon's seeds and tunnel match a recorded fingerprint, as do the finds at a lattice of points in each mold's first melon. That runs as native code, and in Node as JavaScript, which grows the pins' melon, and as Wasm, which grows the picture's. Three melons are compared on the page too. A pin's place is saved exactly, and a save from the first version still loads.
+
+How the fruit swells and bends, the thread between the pins, and the gestures are only tested.
 
 ## The code, in site/src
 
@@ -46,6 +59,6 @@ How the fruit swells and bends, the hints, the gestures and saving are only test
 - knife.stet, pins.stet, hints.stet and plots.stet have the other rules, and words.stet has what the page says.
 - state/ has the page's state, and views/ has its markup.
 
-A melon is saved as its mold and number, and a pin as its place. So a change to how melons grow moves the seeds and the tunnel away from saved pins.
+A melon is saved as its mold and number, and a pin as its place. So a change to how melons grow would move the seeds and the tunnel away from saved pins, and fingerprints.tests fails on one. Only one melon has ever changed. Star no. 76's den cut into the rind, so its radius was trimmed by 0.32 mm, and a pin that was saved in that outer shell no longer counts as the grub's.
 
 The page uses Stet's look, icons, dialog, shortcuts and extra/gestures. It leaves out extra/zoomable, since a drag and a pinch have to move the knife. It leaves out toasts, since every pin gets a remark, and those would pile up.
