@@ -1,4 +1,4 @@
-import test_tabs { css, wait }
+import test_tabs { BrowserTab, css, wait }
 import ../helpers { click_slice, color_seen, counts, open_ripe, readings, ripen }
 
 with test_tabs
@@ -39,6 +39,48 @@ test "two tabs share their pins, and a chamber that both have pinned counts once
   wait(1s)
   expect counts(one)[1] == "2 of 3" and counts(other)[1] == "2 of 3"
   expect one.count(css(".board .pin")) == 3
+}
+
+test "agreeing to replace one melon doesn't replace the next, which another tab has grown" {
+  set_time_limit(2m)
+  (one, other) = (open_ripe(), open_ripe())
+  click_slice(one, 0.0, -22.0)
+  for tab in [one, other] { tab.click("New melon") }
+  other.click("Grow it")
+  ripen()
+  click_slice(other, 22.0, 13.0)
+  one.click("Grow it")
+  wait(1s)
+  for tab in [one, other] {
+    expect tab.texts(css(".specimen")) == ["Box melon no. 2"] and counts(tab)[1] == "1 of 3"
+    expect not tab.is_visible("Grow it")
+  }
+}
+
+// A tab that's frozen doesn't hear what another one saves.
+fn save_unheard(tab: BrowserTab, box: Str) {
+  tab.store(:local, "plots", `{"by_mold":{"box":` + box + `}}`, is_heard: false)
+}
+
+test "growing a new melon asks first about pins that this tab hadn't heard of" {
+  set_time_limit(2m)
+  tab = open_ripe()
+  save_unheard(tab, `{"number":1,"pinned":[{"pivot":{"y":-22}}]}`)
+  tab.click("New melon")
+  expect tab.texts(css(".specimen")) == ["Box melon no. 1"] and counts(tab)[1] == "1 of 3"
+  tab.click("Grow it")
+  expect tab.texts(css(".specimen")) == ["Box melon no. 2"] and counts(tab)[1] == "0 of 3"
+}
+
+test "a tab that still shows the old melon neither pins the new one nor pulls its pins" {
+  set_time_limit(2m)
+  tab = open_ripe()
+  save_unheard(tab, `{"number":1,"pinned":[{"pivot":{"y":-22}}]}`)
+  tab.reload()
+  ripen()
+  save_unheard(tab, `{"number":2,"pinned":[{"pivot":{"y":-22}}]}`)
+  if each(true, false) { click_slice(tab, 22.0, 13.0) } else { tab.click("Pull out the last pin") }
+  expect tab.texts(css(".specimen")) == ["Box melon no. 2"] and counts(tab)[1] == "1 of 3"
 }
 
 test "the page works on when what's saved can't be read" {
