@@ -1,4 +1,7 @@
 // What's kept between visits. Each mold has a plot, with its own melon and its own pins.
+//
+// Another tab may have changed a plot since this one showed it. So each change is told what the
+// visitor had `seen`.
 import json { Json }
 import ./fruit/melon { Number, last_number }
 import ./fruit/mold { Mold }
@@ -17,40 +20,53 @@ spec fn changes_only(mold: Mold, before: Plots, after: Plots) -> Bool {
   }
 }
 
-pub fn Plots.add_pin(edit self, mold: Mold, cut: Knife) {
+pub fn Plots.add_pin(edit self, mold: Mold, seen: Plot, cut: Knife) {
   claim changes_only(mold, old self, self) and @plot(mold).number == old @plot(mold).number
-  claim identical(@plot(mold).pinned, old @plot(mold).pinned + [cut])
+  claim if seen.number == @plot(mold).number {
+    identical(@plot(mold).pinned, old @plot(mold).pinned + [cut])
+  } else {
+    identical(self, old self)
+  }
 
   @by_mold.get_or_insert(mold.name, Plot {}).pinned.push(cut)
 }
 
-pub fn Plots.remove_pin(edit self, mold: Mold, cut: Knife) {
+pub fn Plots.remove_pin(edit self, mold: Mold, seen: Plot, cut: Knife) {
   claim changes_only(mold, old self, self) and @plot(mold).number == old @plot(mold).number
-  claim identical(@plot(mold).pinned, (old @plot(mold)).pinned.filter(other => other != cut))
+  claim if seen.number == @plot(mold).number {
+    identical(@plot(mold).pinned, (old @plot(mold)).pinned.filter(other => other != cut))
+  } else {
+    identical(self, old self)
+  }
 
   @by_mold.get_or_insert(mold.name, Plot {}).pinned.retain(other => other != cut)
 }
 
-pub fn Plots.replant(edit self, mold: Mold) {
-  claim changes_only(mold, old self, self) and @plot(mold).number != old @plot(mold).number
+pub fn Plots.replant(edit self, mold: Mold, seen: Plot) {
+  claim changes_only(mold, old self, self)
 
-  // No pin is carried over into a melon that it wasn't put in.
-  claim @plot(mold).pinned.is_empty()
+  // No pin is carried over into the new melon, and nothing goes that the visitor hadn't seen.
+  claim if seen == old @plot(mold) {
+    @plot(mold).number != seen.number and @plot(mold).pinned.is_empty()
+  } else {
+    identical(self, old self)
+  }
 
   @by_mold[mold.name] = Plot { number: @plot(mold).number % last_number + 1 }
 }
 
 test "the last melon is followed by the first" {
   var plots = Plots {}
-  for _ in 1..last_number { plots.replant(:star) }
+  for number in 1..last_number { plots.replant(:star, Plot { number }) }
   expect plots.plot(:star).number == 99 and plots.plot(:box).number == 1
-  plots.replant(:star)
+  plots.replant(:star, Plot { number: 99 })
   expect plots.plot(:star).number == 1
 }
 
 // A pin that slid into its target is close to the edge, so rounding could take it out again.
 test "a pin's place is saved exactly" (turn: i16, tilt: i16, right: i8, up: i8) {
   var plots = Plots {}
-  plots.add_pin(:star, Knife {}.angled(F64(turn), F64(tilt)).pivot_moved(F64(right), F64(up)))
+  cut = Knife {}.angled(F64(turn), F64(tilt)).pivot_moved(F64(right), F64(up))
+  plots.add_pin(:star, Plot {}, cut)
   expect json.decode<Plots>(json.encode(plots)) == plots
 }

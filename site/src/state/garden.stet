@@ -28,18 +28,18 @@ pub fn choose(mold: Mold) {
 }
 
 pub fn add_pin(cut: Knife) {
-  shape = @chosen
-  @saved.change(it => it.add_pin(shape, cut))
+  (shape, seen) = (@chosen, @plot)
+  @saved.change(it => it.add_pin(shape, seen, cut))
 }
 
 pub fn remove_pin(cut: Knife) {
-  shape = @chosen
-  @saved.change(it => it.remove_pin(shape, cut))
+  (shape, seen) = (@chosen, @plot)
+  @saved.change(it => it.remove_pin(shape, seen, cut))
 }
 
 pub fn replant() {
-  shape = @chosen
-  @saved.change(it => it.replant(shape))
+  (shape, seen) = (@chosen, @plot)
+  @saved.change(it => it.replant(shape, seen))
 }
 
 task swell {
