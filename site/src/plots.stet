@@ -28,6 +28,7 @@ pub fn Plots.add_pin(edit self, mold: Mold, seen: Plot, cut: Knife) {
     identical(self, old self)
   }
 
+  if @plot(mold).number != seen.number { return }
   @by_mold.get_or_insert(mold.name, Plot {}).pinned.push(cut)
 }
 
@@ -39,6 +40,7 @@ pub fn Plots.remove_pin(edit self, mold: Mold, seen: Plot, cut: Knife) {
     identical(self, old self)
   }
 
+  if @plot(mold).number != seen.number { return }
   @by_mold.get_or_insert(mold.name, Plot {}).pinned.retain(other => other != cut)
 }
 
@@ -52,7 +54,8 @@ pub fn Plots.replant(edit self, mold: Mold, seen: Plot) {
     identical(self, old self)
   }
 
-  @by_mold[mold.name] = Plot { number: @plot(mold).number % last_number + 1 }
+  if @plot(mold) != seen { return }
+  @by_mold[mold.name] = Plot { number: seen.number % last_number + 1 }
 }
 
 test "the last melon is followed by the first" {

@@ -4,7 +4,7 @@ import ../fruit/form { Form }
 import ../fruit/melon { Recipe }
 import ../fruit/mold { Mold }
 import ../knife { Knife }
-import ../plots { Plots }
+import ../plots { Plot, Plots }
 import ./hand
 import ./motion { animate }
 
@@ -37,8 +37,8 @@ pub fn remove_pin(cut: Knife) {
   @saved.change(it => it.remove_pin(shape, seen, cut))
 }
 
-pub fn replant() {
-  (shape, seen) = (@chosen, @plot)
+pub fn replant(seen: Plot) {
+  shape = @chosen
   @saved.change(it => it.replant(shape, seen))
 }
 

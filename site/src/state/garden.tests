@@ -83,6 +83,19 @@ test "a tab that still shows the old melon neither pins the new one nor pulls it
   expect tab.texts(css(".specimen")) == ["Box melon no. 2"] and counts(tab)[1] == "1 of 3"
 }
 
+test "pins and new melons still work when nothing can be saved, and the page says so" {
+  set_time_limit(2m)
+  tab = open_ripe()
+  tab.set_storage_full(true)
+  tab.click("New melon")
+  ripen()
+  click_slice(tab, 0.0, -22.0)
+  expect counts(tab)[1] == "1 of 3" and tab.has_text(css("body"), "couldn't be saved")
+  tab.click("New melon")
+  tab.click("Grow it")
+  expect tab.texts(css(".specimen")) == ["Box melon no. 3"] and counts(tab)[1] == "0 of 3"
+}
+
 test "the page works on when what's saved can't be read" {
   set_time_limit(2m)
   tab = open_ripe()

@@ -19,8 +19,14 @@ pub view Molds() {
   </div>
 }
 
+// This asks again if another tab has changed the pins meanwhile, and stops if it has replanted.
 fn replant() {
-  if garden.plot.pinned.is_empty() or await is_sure() { garden.replant() }
+  unwanted = garden.plot.number
+  while garden.plot.number == unwanted {
+    seen = copy garden.plot
+    if not (seen.pinned.is_empty() or await is_sure()) { return }
+    garden.replant(seen)
+  }
 }
 
 fn is_sure() -> Bool {
