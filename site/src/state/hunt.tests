@@ -52,6 +52,20 @@ test "a find lasts until its last pin is pulled" {
   expect counts(tab)[1] == "0 of 3" and tab.is_disabled("Pull out the last pin")
 }
 
+test "a pin from a new angle is the last pin, even where there's one already" {
+  set_time_limit(2m)
+  tab = open_ripe()
+  click_point(tab, first.seeds.pockets[17].center.point())
+  click_slice(tab, 0.0, -22.0)
+  tab.click("Go back to seed 18")
+  wait(2s)
+  tab.type("Turn", "60")
+  tab.press("p")
+  tab.click("Pull out the last pin")
+  expect said(tab) == "Pulled a pin out of seed 18."
+  expect counts(tab) == ["0 of 8", "1 of 3", "1 of 105"]
+}
+
 test "the mouth is pointed out until it's pinned" {
   set_time_limit(2m)
   tab = open_ripe()
