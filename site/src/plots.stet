@@ -35,13 +35,23 @@ pub fn Plots.add_pin(edit self, mold: Mold, seen: Plot, cut: Knife) {
 pub fn Plots.remove_pin(edit self, mold: Mold, seen: Plot, cut: Knife) {
   claim changes_only(mold, old self, self) and @plot(mold).number == old @plot(mold).number
   claim if seen.number == @plot(mold).number {
-    identical(@plot(mold).pinned, (old @plot(mold)).pinned.filter(other => other != cut))
+    is_without_last(cut, (old @plot(mold)).pinned, @plot(mold).pinned)
   } else {
     identical(self, old self)
   }
 
   if @plot(mold).number != seen.number { return }
   @by_mold.get_or_insert(mold.name, Plot {}).pinned.retain(other => other != cut)
+}
+
+// The last pin that had this cut has gone, and no other has.
+spec fn is_without_last(cut: Knife, before: [Knife], after: [Knife]) -> Bool {
+  if not before.has(cut) { return identical(after, before) }
+  any at in 0..before.size {
+    before[at] == cut
+      and not before[at + 1..].has(cut)
+      and identical(after, before[..at] + before[at + 1..])
+  }
 }
 
 pub fn Plots.replant(edit self, mold: Mold, seen: Plot) {

@@ -1,3 +1,4 @@
+import random
 import test_tabs { css, open_tab, wait }
 import ../fruit/melon { Melon }
 import ../helpers { click_point, click_slice, color_seen, counts, open_ripe, readings, ripen, said }
@@ -64,6 +65,50 @@ test "a pin from a new angle is the last pin, even where there's one already" {
   tab.click("Pull out the last pin")
   expect said(tab) == "Pulled a pin out of seed 18."
   expect counts(tab) == ["0 of 8", "1 of 3", "1 of 105"]
+}
+
+// Where the first cut shows each chamber. From behind, it shows their mirror images.
+const chambers = [(0.0, -22.0), (22.0, 13.0), (-22.0, 13.0)]
+
+data Pinning { lobe: Int, turn: Int }
+type Step = click | turn_round | pin_again | pull
+
+test "in any run of steps, pins come out one at a time, in the reverse of their order" {
+  set_time_limit(5m)
+  tab = open_ripe()
+  var rng = random.new(each(1, 2)), stack = List<Pinning>(), turn = 0
+  for _ in 0..30 {
+    lobe = rng.below(3)
+    var is_pinned = false
+    match Step.all[rng.below(Step.all.size)] {
+      :click => {
+        (right, up) = chambers[lobe]
+        click_slice(tab, if turn == 0 { right } else { -right }, up)
+        is_pinned = true
+      }
+      :turn_round => {
+        turn = 180 - turn
+        tab.type("Turn", "{turn}")
+      }
+      :pin_again => {
+        turn = stack.last_where(pin => pin.lobe == lobe)?.turn else continue
+        tab.click("Go back to chamber {lobe + 1}")
+        wait(1500ms)
+        tab.press("p")
+        is_pinned = true
+      }
+      :pull => {
+        pulled = stack.pop() else continue
+        tab.press("u")
+        expect said(tab) == "Pulled a pin out of chamber {pulled.lobe + 1}."
+      }
+    }
+
+    // Only doing the very same thing twice running, as a double click does, adds no pin.
+    if is_pinned and stack.last() != Pinning { lobe, turn } { stack.push(Pinning { lobe, turn }) }
+    expect tab.count(css(".dot")) == stack.size and readings(tab)[1] == "{turn}°"
+    expect counts(tab)[1] == "{Set.of(stack.map(pin => pin.lobe)).size} of 3"
+  }
 }
 
 test "the mouth is pointed out until it's pinned" {
