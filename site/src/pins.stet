@@ -83,8 +83,11 @@ pub fn aim(melon: Melon, knife: Knife) -> Pin? {
   none
 }
 
-pub fn Pin.crowds(self, other: Pin) -> Bool {
-  @find == other.find and @cut.pivot.distance(other.cut.pivot) < 2.0
+// Whether this is just the pin before it over again, as from a double click.
+pub fn Pin.repeats(self, before: Pin) -> Bool {
+  @find == before.find
+    and (@cut.turn, @cut.tilt) == (before.cut.turn, before.cut.tilt)
+    and @cut.pivot.distance(before.cut.pivot) < 2.0
 }
 
 // The things that have been found, each of them once.

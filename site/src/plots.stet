@@ -41,7 +41,8 @@ pub fn Plots.remove_pin(edit self, mold: Mold, seen: Plot, cut: Knife) {
   }
 
   if @plot(mold).number != seen.number { return }
-  @by_mold.get_or_insert(mold.name, Plot {}).pinned.retain(other => other != cut)
+  at = @plot(mold).pinned.find_last_where(other => other == cut) else return
+  _ = @by_mold.get_or_insert(mold.name, Plot {}).pinned.remove(at)
 }
 
 // The last pin that had this cut has gone, and no other has.

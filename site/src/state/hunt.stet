@@ -32,7 +32,7 @@ pub fn pin_at_pivot() {
 
   hand.hold(pin.cut)
   @remark = words.on_pinning(pin.find, @tally)
-  if @placed.any(other => other.crowds(pin)) { return }
+  if @placed.last() is some(last) and pin.repeats(last) { return }
 
   was_over = @is_over
   garden.add_pin(pin.cut)
