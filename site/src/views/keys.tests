@@ -1,5 +1,5 @@
 import test_tabs { css, wait }
-import ../helpers { counts, open_ripe, readings, said }
+import ../helpers { click_slice, counts, open_ripe, readings, said }
 
 with test_tabs
 
@@ -40,4 +40,15 @@ test "a key that's held down goes on pushing" {
   tab.key_repeat("e")
   tab.key_up("e")
   expect readings(tab)[0] == "6 mm"
+}
+
+test "holding U down pulls out only one pin" {
+  set_time_limit(2m)
+  tab = open_ripe()
+  for (right, up) in [(0.0, -22.0), (22.0, 13.0), (-22.0, 13.0)] { click_slice(tab, right, up) }
+  tab.key_down("u")
+  tab.key_repeat("u")
+  tab.key_repeat("u")
+  tab.key_up("u")
+  expect counts(tab)[1] == "2 of 3"
 }
