@@ -1,4 +1,4 @@
-import test_tabs { css, wait }
+import test_tabs { BrowserTab, css, wait }
 import ../helpers { click_slice, counts, open_ripe, readings, said }
 
 with test_tabs
@@ -51,4 +51,23 @@ test "holding U down pulls out only one pin" {
   tab.key_repeat("u")
   tab.key_up("u")
   expect counts(tab)[1] == "2 of 3"
+}
+
+fn knife_shown(tab: BrowserTab) -> (List<Text>, Text?) {
+  (readings(tab), tab.attribute(css(".pivot"), "transform"))
+}
+
+test "any key that's held goes on moving the knife, or else does nothing more" {
+  set_time_limit(2m)
+  tab = open_ripe()
+  for (right, up) in [(22.0, 13.0), (-22.0, 13.0), (0.0, -22.0)] { click_slice(tab, right, up) }
+  tab.press("u")
+  for held in Action.all {
+    tab.key_down(held.keys)
+    (knife, remark, pins) = (knife_shown(tab), said(tab), tab.count(css(".dot")))
+    tab.key_repeat(held.keys)
+    tab.key_up(held.keys)
+    expect (held, said(tab), tab.count(css(".dot"))) == (held, remark, pins)
+    expect (held, knife_shown(tab) == knife) == (held, held is :pin | :unpin | :hint)
+  }
 }
