@@ -7,20 +7,20 @@ import ../state/garden
 import ../state/hand
 import ../state/hunt
 
-table Action | keys: Str | label: Str {
-  push       | "e"       | "Push the knife in"
-  pull       | "q"       | "Draw it back"
-  turn_left  | "a"       | "Turn it left"
-  turn_right | "d"       | "Turn it right"
-  tilt_up    | "w"       | "Tilt it up"
-  tilt_down  | "s"       | "Tilt it down"
-  aim_left   | "j"       | "Move the crosshair left"
-  aim_right  | "l"       | "Move the crosshair right"
-  aim_up     | "i"       | "Move the crosshair up"
-  aim_down   | "k"       | "Move the crosshair down"
-  pin        | "p"       | "Pin what's under the crosshair"
-  unpin      | "u"       | "Pull out the last pin"
-  hint       | "h"       | "Show me the way"
+table Action | keys: Str | label: Str                       | repeats: Bool {
+  push       | "e"       | "Push the knife in"              | true
+  pull       | "q"       | "Draw it back"                   | true
+  turn_left  | "a"       | "Turn it left"                   | true
+  turn_right | "d"       | "Turn it right"                  | true
+  tilt_up    | "w"       | "Tilt it up"                     | true
+  tilt_down  | "s"       | "Tilt it down"                   | true
+  aim_left   | "j"       | "Move the crosshair left"        | true
+  aim_right  | "l"       | "Move the crosshair right"       | true
+  aim_up     | "i"       | "Move the crosshair up"          | true
+  aim_down   | "k"       | "Move the crosshair down"        | true
+  pin        | "p"       | "Pin what's under the crosshair" | false
+  unpin      | "u"       | "Pull out the last pin"          | false
+  hint       | "h"       | "Show me the way"                | false
 }
 
 const step_mm = 2.0
@@ -30,7 +30,9 @@ live commands = Action.all.map(id => Command { id, label: id.label, keys: id.key
 var listener = shortcuts.Listener()
 
 pub fn press(event: KeyEvent) {
-  if garden.is_ripe and @listener.press(event, @commands) is some(chosen) { perform(chosen) }
+  if not garden.is_ripe { return }
+  chosen = @listener.press(event, @commands) else return
+  if chosen.repeats or not event.repeat { perform(chosen) }
 }
 
 fn perform(chosen: Action) {
