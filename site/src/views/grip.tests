@@ -1,5 +1,5 @@
 import test_tabs { css }
-import ../helpers { board, click_slice, open_ripe, readings }
+import ../helpers { board, click_slice, counts, open_ripe, readings }
 
 with test_tabs
 
@@ -59,4 +59,15 @@ test "a drag with Shift pushes the knife" {
   tab.pointer_down()
   tab.point_at(board, 20.0, -40.0)
   expect readings(tab) == ["20 mm", "0°", "0°"]
+}
+
+test "a right click, which is for the browser's menu, neither pins nor moves the pivot" {
+  set_time_limit(2m)
+  tab = open_ripe()
+  tab.point_at(board, 0.0, 22.0)
+  tab.right_click(board)
+  expect counts(tab)[1] == "0 of 3"
+  expect tab.attribute(css(".pivot"), "transform") == "translate(0.0 0.0)"
+  click_slice(tab, 0.0, -22.0)
+  expect counts(tab)[1] == "1 of 3"
 }
