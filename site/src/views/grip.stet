@@ -14,7 +14,7 @@ pub view Grip(children: view(), on.tap: (F64, F64), ...div) {
 
   <div
     ...
-    on.pointerdown={@pointers.press(event)}
+    on.pointerdown={if event.button == 0 { @pointers.press(event) }}
     on.pointermove={if @pointers.move(event) is some(motion) { follow(motion, event) }}
     on.pointerup={if @pointers.lift(event) { on.tap(position_of(event)) }}
     on.pointercancel={@pointers.cancel(event)}
