@@ -34,10 +34,14 @@ fn follow(motion: Motion, event: PointerEvent) {
 }
 
 fn roll(event: PointerEvent) {
-  // With Ctrl, the wheel is the browser's zoom.
-  if event.ctrl { return }
+  mm = wheel_push(event) else return
   event.prevent_default()
-  hand.push_by(event.dy * mm_per_wheel_pixel)
+  hand.push_by(mm)
+}
+
+fn wheel_push(event: PointerEvent) -> F64? {
+  // With Ctrl, the wheel is the browser's zoom.
+  if event.ctrl { none } else { event.dy * mm_per_wheel_pixel }
 }
 
 fn position_of(event: PointerEvent) -> (F64, F64) {
