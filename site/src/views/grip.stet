@@ -34,14 +34,14 @@ fn follow(motion: Motion, event: PointerEvent) {
 }
 
 fn roll(event: PointerEvent) {
-  mm = wheel_push(event) else return
   event.prevent_default()
-  hand.push_by(mm)
+  hand.push_by(wheel_push(event))
 }
 
-fn wheel_push(event: PointerEvent) -> F64? {
-  // With Ctrl, the wheel is the browser's zoom.
-  if event.ctrl { none } else { event.dy * mm_per_wheel_pixel }
+// A pinch on a trackpad comes as a turn of the wheel too.
+fn wheel_push(event: PointerEvent) -> F64 {
+  motion = gestures.wheel(event)
+  mm_per_pinch * motion.scale.ln() - mm_per_wheel_pixel * motion.dy
 }
 
 fn position_of(event: PointerEvent) -> (F64, F64) {

@@ -45,7 +45,7 @@ test "two fingers that spread to twice their distance push the knife 35 mm" {
 test "the same pinch on a trackpad pushes it as far, and closing the fingers draws it back" {
   (dy, mm) = each((-6.93, 35.0), (6.93, -35.0))
   events = List.filled(10, PointerEvent { ctrl: true, dy })
-  expect events.sum(event => wheel_push(event) else 0.0).round() == mm
+  expect events.sum(wheel_push).round() == mm
 }
 
 test "a touch that's interrupted is no tap, and the next finger starts afresh" {
