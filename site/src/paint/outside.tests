@@ -9,6 +9,11 @@ test "the cut face has the slice's own colors" {
   expect seen_at(point, grown, cut) == color_at(grown, Spot.near(point))
 }
 
+test "the cut face goes right out to the skin" {
+  (grown, edge) = (Melon.ripe(:box, 1), Vector { x: 88.8 })
+  expect seen_at(edge, grown, Knife {}) == color_at(grown, Spot.near(edge))
+}
+
 test "no flesh shows when the knife misses the fruit, or when the cut faces away" {
   cut = each(Knife {}.pushed_to(-100.0), Knife { turn: 180.0 })
   seen = seen_at(Vector {}, Melon.ripe(:box, 1), cut)
