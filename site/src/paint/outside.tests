@@ -1,3 +1,6 @@
+import random
+import ../fruit/mold { Mold }
+
 fn seen_at(point: Vector, melon: Melon, knife: Knife) -> Color {
   color_along(Ray { middle: point.across(camera.normal) }, melon, knife.plane())
 }
@@ -12,6 +15,21 @@ test "the cut face has the slice's own colors" {
 test "the cut face goes right out to the skin" {
   (grown, edge) = (Melon.ripe(:box, 1), Vector { x: 88.8 })
   expect seen_at(edge, grown, Knife {}) == color_at(grown, Spot.near(edge))
+}
+
+test "in every mold, all of a cut that faces the viewer has the slice's colors" {
+  grown = Melon.ripe(each(Mold.all), 1)
+  var rng = random.new(1)
+  for level in [0.3, 0.6, 0.9, 0.99, 0.999] {
+    for _ in 0..400 {
+      way = Vector(rng.normal(), rng.normal(), rng.normal()).unit()
+      spot = Spot.near(grown.form.from_plan(way.times(level)))
+      cut = Knife { pivot: spot.point(), turn: 360.0 * rng.float(), tilt: 360.0 * rng.float() }
+      if cut.plane().normal.dot(camera.normal) > 0.0 {
+        expect seen_at(spot.point(), grown, cut) == color_at(grown, spot)
+      }
+    }
+  }
 }
 
 test "no flesh shows when the knife misses the fruit, or when the cut faces away" {
