@@ -36,7 +36,11 @@ fn color_along(ray: Ray, melon: Melon, plane: Plane) -> Color {
   // The tiny number keeps this from being zero when the blade is seen edge on.
   facing = camera.normal.dot(plane.normal) + 1e-12
   to_blade = plane.locate(ray.middle).z / facing
-  blade = blade_color(ray.at(to_blade))
+  on_blade = ray.at(to_blade)
+  is_on_face = facing > 0.0 and melon.form.level(on_blade) <= 1.0
+  if is_on_face { return color_at(melon, Spot.near(on_blade)) }
+
+  blade = blade_color(on_blade)
   wall = Form { mold: melon.form.mold }
   to_wall = ray.first_hit(wall, -far, far) else return blade
   glass = glass_color(normal_at(wall, ray.at(to_wall)))
@@ -48,9 +52,7 @@ fn color_along(ray: Ray, melon: Melon, plane: Plane) -> Color {
   }
 
   to_fruit = ray.first_hit(melon.form, from, to) else return glass.over(blade)
-  point = ray.at(to_fruit)
-  if to_fruit == to_blade { return color_at(melon, Spot.near(point)) }
-  lit_skin(melon, point)
+  lit_skin(melon, ray.at(to_fruit))
 }
 
 // Steps along the ray, in strides that shorten as it nears the skin.
