@@ -2,11 +2,11 @@
 import random
 import ./ball { Ball, Spot }
 import ./digging { dig }
-import ./finder { nearest }
+import ./finder { is_nearest, nearest }
 import ./form { Form }
 import ./mold { Mold }
 import ./plan { layer_at }
-import ./room { rooms_are_clear }
+import ./room { layer_of, rooms_are_clear }
 import ./seeds { Seeds, no_spot_is_in_two_seeds }
 import ./tunnel { Tunnel, goes_through_flesh, mouth_beads, never_cuts_a_seed }
 
@@ -79,6 +79,22 @@ pub fn Melon.tissue_with(self, spot: Spot, contact: Contact) -> Tissue {
     :flesh => :flesh
     :chamber(lobe) => :chamber(lobe)
   }
+}
+
+// A spot is said to be in a thing only if it's within that thing's shape.
+pub proof fn a_tissue_keeps_to_its_shape(melon: Melon, spot: Spot) {
+  claim match melon.tissue_at(spot) {
+    :seed(id) => melon.seeds.pockets[id].holds(spot) and melon.seeds.level(id, spot) <= 1.0
+    :chamber(lobe) => layer_of(melon.form, spot) == :chamber(lobe)
+    :tunnel(bead) => is_nearest(melon.beads(), spot, bead)
+    :den => melon.beads().last() is some(den) and den.holds(spot)
+    :flesh => layer_of(melon.form, spot) == :flesh
+    :rind => layer_of(melon.form, spot) == :rind
+    :air => layer_of(melon.form, spot) == :air
+  }
+
+  // The first beads stick out of the fruit, and there they're no tunnel.
+  claim if melon.tissue_at(spot) is :tunnel(_) | :den { layer_of(melon.form, spot) != :air }
 }
 
 // Wherever a pin lands in a seed, it finds that seed, and no other seed or tissue.
