@@ -50,6 +50,10 @@ fn pin_of(melon: Melon, cut: Knife) -> Pin? { Pin { cut, find: try find_at(melon
 // A pin is saved as its cut alone, and the melon says what it's in.
 pub fn restore(melon: Melon, cuts: [Knife]) -> List<Pin> {
   claim every pin in result { is_in(melon, pin.cut.pivot, pin.find) }
+  claim identical(
+    result.map(pin => pin.cut),
+    cuts.filter(cut => find_at(melon, cut.pivot) is not none),
+  )
   claim every find: Find {
     result.any(pin => pin.find == find) == is_pinned(melon, cuts, find)
   }
