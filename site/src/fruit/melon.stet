@@ -29,6 +29,7 @@ pub data Recipe { form: Form, number: Number }
 pub fn Recipe.grow(self) -> Melon {
   claim result.form.mold == @form.mold
   claim result.beads().is_empty() == (@form.ripeness < 1.0)
+  claim if @form.ripeness >= 1.0 { identical(result, Melon.ripe(@form.mold, @number)) }
 
   if @form.ripeness < 1.0 { Melon.unripe(@form, @number) } else { Melon.ripe(@form.mold, @number) }
 }
