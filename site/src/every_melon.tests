@@ -9,7 +9,8 @@ import ./fruit/plan { in_lobe, layer_at }
 import ./fruit/vector { Vector }
 import ./hints
 import ./knife { Knife }
-import ./pins { Find, aim }
+import ./paint/inside { color_at }
+import ./pins { Find, aim, find_at }
 
 test "every melon that the page can grow has all its seeds, and a tunnel that can be followed" {
   set_time_limit(10m)
@@ -25,6 +26,11 @@ test "every melon that the page can grow has all its seeds, and a tunnel that ca
     // The first cut shows the tunnel's mouth, and never the den.
     path = grown.beads().map(bead => bead.center.point())
     expect path[1].z.abs() < 2.0 and path[path.size - 1].z.abs() > 11.0
+
+    // A click on the ring that marks the mouth pins the first stretch, and the grub is at home.
+    expect (number, find_at(grown, Vector { ..path[2], z: 0.0 })) == (number, some(:stretch(0)))
+    belly = color_at(grown, Spot.near(path[path.size - 1].plus(Vector { y: -4.8 })))
+    expect (number, belly.red > 200.0 and belly.green > 170.0) == (number, true)
   }
 }
 
