@@ -31,7 +31,6 @@ pub view Marks() {
       }
       <path
         class="pivot"
-        class.at-pin={hunt.placed.any(pin => pin.cut.pivot.distance(hand.held.pivot) < 0.1)}
         transform={move_to(@plane.locate(hand.held.pivot))}
         d="M-6 0h3M6 0h-3M0 -6v3M0 6v-3"
       />
