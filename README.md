@@ -9,6 +9,14 @@ It's a web page written in Stet, and **Stet's pages are experimental.** This one
     stet test --scripts    # also grows every melon as JavaScript and as Wasm
     stet prove             # proves the claims
 
+## Questions for the owner
+
+- **Should pins outlast a crash?** A browser that's killed can lose its last minute of pins, and two tabs that save within a few milliseconds can lose one change. Stet has sturdier storage, but today's saves would have to move there, and an older version of the page wouldn't see them.
+- **Should the page speak up about a save that it can't read?** It starts every mold afresh without a word, even if only one is damaged, and keeps the old text under "plots.unread". It could say so, and keep the molds that it can read.
+- **Does a pin anywhere in the den find the grub?** It does, even in a slice that misses the grub's body. Asking for the body would undo some finished hunts.
+- **Should a stranded pin slide back in?** Star no. 76's den was trimmed by 0.32 mm to keep it out of the rind, and a pin that was saved in that outer shell no longer shows or counts. No other melon has ever changed.
+- **Should the keys go by their place on the keyboard?** They go by letter, so in a layout with no Latin letters, such as Russian, only a pointer can aim and pin. By place they'd always work, but their list would name the wrong letters on some keyboards, such as French ones.
+
 ## How to use it
 
 | To | Pointer | Keys |
@@ -20,7 +28,11 @@ It's a web page written in Stet, and **Stet's pages are experimental.** This one
 | Pull out the last pin | The button | U |
 | Lay the next stretch of tunnel open | Show me the way | H |
 
-The sliders move the knife too. The hunt is over when the grub and all eight stretches of its tunnel have a pin, in any order. A find's token takes the knife back to where it was pinned. Each mold has 99 melons, and the browser keeps each mold's melon and pins until you ask for a new one.
+The sliders move the knife too, and over a picture, Ctrl with the wheel counts as a pinch. P, U and H act once, however long they're held.
+
+The hunt is over when the grub and all eight stretches of its tunnel have a pin, in any order. A find's token takes the knife back to where it was last pinned. No pin is added that would only repeat the last one: in the same thing, at the same angle, and within 2 mm.
+
+Each mold has 99 melons, and the browser keeps each mold's melon and pins until you ask for a new one. Its tabs share them.
 
 ## The rules that it keeps
 
@@ -35,19 +47,20 @@ The proofs are about spots on a grid of hundredths of a millimeter, and about ca
 - Only tested: the figures on the page.
 
 **A pin is in the thing that it names, and the hunt ends with the trail.**
-- Proved: a pin is in the seed, chamber, stretch or den that it names, both when it's placed and when it's read back from its saved cut. A direct hit always gives a pin, right there. The hunt is over just when the den and each of the eight stretches hold a saved pin, and until then the next thing to find is the first without one.
-- Only tested: turning a click into a spot, that a near miss slides at most 3 mm and stays in the slice, and that the hints lead to the end in every melon.
+- Proved: a pin is within the shape of the seed, chamber, stretch or den that it names, both when it's placed and when it's read back. Pins are read back in order, each with the cut that it was saved with. Aiming straight at a thing always finds it, right there. The hunt is over just when the den and each of the eight stretches hold a saved pin, and until then the next thing to find is the first without one.
+- Only tested: the shapes of seeds and chambers, turning a click into a spot, that a near miss slides at most 3 mm and stays in the slice, that every pin but a repeat is saved, and that the hints lead to the end in every melon.
 
 **The tunnel goes through flesh, round every seed, and unbroken from the rind to the grub.** It's a string of overlapping balls. A random search proposes routes, and the rule is checked at run time on each melon that's grown.
 - Proved: a ripe melon's tunnel has passed that check. Its first ball is centered in the air, each ball holds the center of the one before, and the first 16 go ever deeper. The last ball, and no other, is big enough for a den. No spot of the tunnel is in a seed, and nothing solid blocks it.
 - Proved, supposing one thing: no spot of it is in a chamber, none after the first 6 balls is in the air, and none after the first 16 is in the rind. All of the last ball is the den.
 - The thing supposed is `rooms_are_clear`: that the program never overestimates how far a spot is from a chamber, the rind or the skin. It rests on a measured limit on how much each mold squeezes its fruit. Both are only tested, at many thousands of points in each mold.
-- Only tested, in every melon: that the search finds a route, that a walk down it meets air, tunnel and den in that order, and that it never runs into itself. A second look at each ball's wall, which doesn't use that estimate, finds it in the right layers. That the grub is painted in its den is tested in three melons.
+- Only tested, in every melon: that the search finds a route, that a walk down it meets air, tunnel and den in that order, that it never runs into itself, and that the grub is painted in its den. A second look at each ball's wall, which doesn't use that estimate, finds it in the right layers.
 
 **Every seed lies wholly in the flesh.** This is only tested. In every melon, each seed is wrapped in balls that get the same check as the tunnel's. That those hold all of the seed is sampled, and so are the seeds of a fruit that's still swelling.
 
 **A mold and a number are the same melon for good, in the picture and under the pins.**
-- Proved: saving a pin adds just that pin, and pulling one removes only pins with that very cut. A new melon starts with no pins. None of these touches another mold's melon or pins.
+- Proved: saving a pin adds just that pin, and pulling one removes just the last pin with that very cut. A new melon starts with no pins. None of these touches another mold's melon or pins, or a melon that has replaced the one that the visitor saw. A melon isn't replaced if its pins have changed since she saw them.
+- Only tested: that the page passes on what she saw, and asks before it replaces a melon that has pins.
 - Only tested: that every melon's seeds and tunnel match a recorded fingerprint, as do the finds at a lattice of points in each mold's first melon. That runs as native code, and in Node as JavaScript, which grows the pins' melon, and as Wasm, which grows the picture's. Three melons are compared on the page too. A pin's place is saved exactly, and a save from the first version still loads.
 
 How the fruit swells and bends, the thread between the pins, and the gestures are only tested.
@@ -59,6 +72,6 @@ How the fruit swells and bends, the thread between the pins, and the gestures ar
 - knife.stet, pins.stet, hints.stet and plots.stet have the other rules, and words.stet has what the page says.
 - state/ has the page's state, and views/ has its markup.
 
-A melon is saved as its mold and number, and a pin as its place. So a change to how melons grow would move the seeds and the tunnel away from saved pins, and fingerprints.tests fails on one. Only one melon has ever changed. Star no. 76's den cut into the rind, so its radius was trimmed by 0.32 mm, and a pin that was saved in that outer shell no longer counts as the grub's.
+A melon is saved as its mold and number, and a pin as its place. So a change to how melons grow would move the seeds and the tunnel away from saved pins, and fingerprints.tests fails on one.
 
 The page uses Stet's look, icons, dialog, shortcuts and extra/gestures. It leaves out extra/zoomable, since a drag and a pinch have to move the knife. It leaves out toasts, since every pin gets a remark, and those would pile up.
