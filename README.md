@@ -9,14 +9,6 @@ It's a web page written in Stet, and **Stet's pages are experimental.** This one
     stet test --scripts    # also grows every melon as JavaScript and as Wasm
     stet prove             # proves the claims
 
-## Questions for the owner
-
-- **Should pins outlast a crash?** A browser that's killed can lose its last minute of pins, and two tabs that save within a few milliseconds can lose one change. Stet has sturdier storage, but today's saves would have to move there, and an older version of the page wouldn't see them.
-- **Should the page speak up about a save that it can't read?** It starts every mold afresh without a word, even if only one is damaged, and keeps the old text under "plots.unread". It could say so, and keep the molds that it can read.
-- **Does a pin anywhere in the den find the grub?** It does, even in a slice that misses the grub's body. Asking for the body would undo some finished hunts.
-- **Should a stranded pin slide back in?** Star no. 76's den was trimmed by 0.32 mm to keep it out of the rind, and a pin that was saved in that outer shell no longer shows or counts. No other melon has ever changed.
-- **Should the keys go by their place on the keyboard?** They go by letter, so in a layout with no Latin letters, such as Russian, only a pointer can aim and pin. By place they'd always work, but their list would name the wrong letters on some keyboards, such as French ones.
-
 ## How to use it
 
 | To | Pointer | Keys |
@@ -30,9 +22,9 @@ It's a web page written in Stet, and **Stet's pages are experimental.** This one
 
 The sliders move the knife too, and over a picture, Ctrl with the wheel counts as a pinch. P, U and H act once, however long they're held.
 
-The hunt is over when the grub and all eight stretches of its tunnel have a pin, in any order. A find's token takes the knife back to where it was last pinned. No pin is added that would only repeat the last one: in the same thing, at the same angle, and within 2 mm.
+The hunt is over when the grub and all eight stretches of its tunnel have a pin, in any order. A pin anywhere in the den finds the grub, even in a slice that misses its body. A find's token takes the knife back to where it was last pinned. No pin is added that would only repeat the last one: in the same thing, at the same angle, and within 2 mm.
 
-Each mold has 99 melons, and the browser keeps each mold's melon and pins until you ask for a new one. Its tabs share them.
+Each mold has 99 melons, and the browser keeps each mold's melon and pins until you ask for a new one. Its tabs share them. A browser that's killed may lose its last minute of pins, and two tabs that save at the same instant may lose one change.
 
 ## The rules that it keeps
 
