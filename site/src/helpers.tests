@@ -1,4 +1,4 @@
-import test_tabs { BrowserTab, css, open_tab, wait }
+import test_tabs { BrowserTab, css, open_blank_tab, open_tab, wait }
 import ./fruit/vector { Vector }
 
 // The marks cover the slice, and their coordinates are millimeters from its middle.
@@ -8,6 +8,15 @@ pub fn open_ripe() -> BrowserTab {
   tab = open_tab("/")
   tab.set_frame_rate(4)
   ripen()
+  tab
+}
+
+// This asks for less motion, so each melon is ripe at once.
+pub fn open_saved(save: Str?) -> BrowserTab {
+  tab = open_blank_tab()
+  tab.set_reduced_motion(true)
+  tab.store(:local, "plots", save)
+  tab.visit("/")
   tab
 }
 

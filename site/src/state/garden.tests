@@ -1,5 +1,5 @@
 import test_tabs { BrowserTab, css, wait }
-import ../helpers { click_slice, color_seen, counts, open_ripe, readings, ripen }
+import ../helpers { click_slice, color_seen, counts, open_ripe, open_saved, readings, ripen, said }
 
 with test_tabs
 
@@ -129,4 +129,48 @@ test "a save from the first version still has its finds" {
   tab.click("Go back to seed 41")
   wait(2s)
   expect readings(tab) == ["-46 mm", "20°", "-5°"]
+}
+
+const sound_entry = `{"number":2,"pinned":[{"pivot":{"y":-22}}]}`
+
+const star_damaged =
+  `{"last_chosen":"box","by_mold":{"box":` + sound_entry + `,"star":{"number":1000}}}`
+
+const star_lost = "Part of your saved hunt couldn't be read, so Star has started afresh."
+const all_lost = "Your saved hunt couldn't be read, so every mold has started afresh."
+
+fn melon_shown(tab: BrowserTab) -> Text { "{tab.texts(css(".specimen"))[0]}, {counts(tab)[1]}" }
+
+fn loss_told(tab: BrowserTab) -> Text { tab.texts(css(".loss p")).join("") }
+
+test "a damaged Star costs Box nothing, and the page says so until it's dismissed" {
+  set_time_limit(2m)
+  tab = open_saved(star_damaged)
+  expect melon_shown(tab) == "Box melon no. 2, 1 of 3" and loss_told(tab) == star_lost
+  click_slice(tab, 22.0, 13.0)
+  expect said(tab) == "Pinned chamber 2." and loss_told(tab) == star_lost
+  if each(false, true) { tab.reload() }
+  expect loss_told(tab) == star_lost
+
+  tab.click("Dismiss")
+  expect loss_told(tab) == ""
+  tab.reload()
+  expect melon_shown(tab) == "Box melon no. 2, 2 of 3" and loss_told(tab) == ""
+  tab.click("Star")
+  expect melon_shown(tab) == "Star melon no. 1, 0 of 3" and tab.count(css(".dot")) == 0
+  expect tab.stored(:local, "plots.unread") == star_damaged
+}
+
+test "a bad choice of mold loses nothing, and a save with nothing to read loses every mold" {
+  set_time_limit(2m)
+  (save, shown, told) = each(
+    (some(`{"last_chosen":"banana","by_mold":{"box":` + sound_entry + `}}`), "2, 1 of 3", ""),
+    (some(`{"by_mold":{"bo`), "1, 0 of 3", all_lost),
+    (none, "1, 0 of 3", ""),
+  )
+
+  tab = open_saved(save)
+  expect melon_shown(tab) == "Box melon no. {shown}" and loss_told(tab) == told
+  click_slice(tab, 22.0, 13.0)
+  expect tab.stored(:local, "plots.unread") == save
 }
