@@ -1,3 +1,5 @@
+import json
+import random
 import test_tabs { BrowserTab, css, wait }
 import ../helpers { click_slice, color_seen, counts, open_ripe, open_saved, readings, ripen, said }
 
@@ -173,4 +175,40 @@ test "a bad choice of mold loses nothing, and a save with nothing to read loses 
   expect melon_shown(tab) == "Box melon no. {shown}" and loss_told(tab) == told
   click_slice(tab, 22.0, 13.0)
   expect tab.stored(:local, "plots.unread") == save
+}
+
+// Each of these spoils an entry. After the first four, the save is no longer JSON at all.
+const spoilings = [
+  (`"number":`, `"number":100`),
+  (`"turn":`, `"turn":"a","was":`),
+  (`"pinned":`, `"pinned":7,"globe":{},"was":`),
+  (`"pinned":`, `"number":1,"pinned":`),
+  (`"pinned"`, `"pinned`),
+  (`]}`, ""),
+  (`[`, `}}`),
+  (`{"number"`, `"number"`),
+]
+
+test "whichever entries are damaged, and however, just those molds are lost, and each is named" {
+  set_time_limit(2m)
+  var rng = random.new(each(0..12)), entries = List<Text>(), wanted = List<Plot>()
+  kinds = each(4, spoilings.size)
+  for shape in Mold.all {
+    (number, turn) = (2 + rng.below(98), rng.float())
+    (from, to) = spoilings[kinds - 1 - rng.below(4)]
+    is_damaged = rng.below(3) == 0
+    entry = json.fill(`{"number": ?, "pinned": [{"turn": ?}]}`, number, turn)
+    entries.push("\"{shape.name}\":{if is_damaged { entry.replace(from, to) } else { entry }}")
+    wanted.push(if is_damaged { Plot {} } else { Plot { number, pinned: [Knife { turn }] } })
+  }
+
+  save = `{"last_chosen":"twist","by_mold":{` + entries.join(",") + `}}`
+  tab = open_saved(save)
+  expect melon_shown(tab).starts_with("Twist melon no. {wanted[Int(Mold.twist)].number},")
+  tab.click("Twist")
+  written = json.decode<Plots>(tab.stored(:local, "plots") else panic("nothing is saved"))
+  expect Mold.all.map(shape => written.plot(shape)) == wanted
+  expect Mold.all.map(shape => loss_told(tab).contains(shape.label))
+    == wanted.map(kept => kept == Plot {})
+  if wanted.has(Plot {}) { expect tab.stored(:local, "plots.unread") == save }
 }
