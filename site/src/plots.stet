@@ -8,14 +8,16 @@ import ./fruit/mold { Mold }
 import ./knife { Knife }
 
 pub data Plot { number: Number = 1, pinned: List<Knife> = [] }
+Plot is Json
 
-pub data Plots { last_chosen: Mold = :box, by_mold: Map<Text, Plot> = Map() }
+// `lost` has the molds that a damaged save has cost, until the visitor dismisses the news.
+pub data Plots { last_chosen: Mold = :box, by_mold: Map<Text, Plot> = Map(), lost: List<Mold> = [] }
 Plots is Json
 
 pub fn Plots.plot(self, mold: Mold) -> Plot { @by_mold.get(mold.name) else Plot {} }
 
 spec fn changes_only(mold: Mold, before: Plots, after: Plots) -> Bool {
-  every other: Mold {
+  after.lost == before.lost and every other: Mold {
     other == mold or identical(after.plot(other), before.plot(other))
   }
 }
@@ -67,6 +69,15 @@ pub fn Plots.replant(edit self, mold: Mold, seen: Plot) {
 
   if @plot(mold) != seen { return }
   @by_mold[mold.name] = Plot { number: seen.number % last_number + 1 }
+}
+
+pub fn Plots.dismiss_loss(edit self, seen: [Mold]) {
+  claim identical(self, Plots { ..old self, lost: @lost })
+  claim every mold: Mold {
+    @lost.has(mold) == ((old @lost).has(mold) and not seen.has(mold))
+  }
+
+  @lost.retain(mold => not seen.has(mold))
 }
 
 test "the last melon is followed by the first" {

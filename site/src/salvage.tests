@@ -1,0 +1,72 @@
+import ./knife { Knife }
+
+const sound = `{"number":2,"pinned":[{"pivot":{"y":-22}}]}`
+
+fn kept_and_lost(save: Str) -> (Text, Text) {
+  mended = salvage(save.replace("SOUND", sound))
+  expect mended.by_mold.all((_, plot) => plot == json.try_decode<Plot>(sound))
+  (mended.by_mold.keys().join(" "), mended.lost.map(mold => mold.name).join(" "))
+}
+
+const every_mold = "box heart star pyramid twist crescent globe"
+
+test kept_and_lost {
+  `{"by_mold":{"star":null,"box":SOUND,"globe":{"number":0}}}` => ("box", "star globe")
+  `{"by_mold":{"star":{"number":0,"box":{}},"box":SOUND}}` => ("box", "star")
+  `{"last_chosen":7,"by_mold":{"banana":7,"box":SOUND}}` => ("box", "")
+  `{"last_chosen":"banana"}` => ("", "")
+  `{"by_mold":{"box":SOUND,"star":7},"lost":["heart","banana"]}` => ("box", "heart star")
+  `{"last_chosen":"box", "by_mold": {"box" : SOUND, "sta` => ("box", "heart star pyramid twist crescent globe")
+  `{"by_mold":{"bo`          => ("", every_mold)
+  `{"by_mold":7}`            => ("", every_mold)
+  "[]"                       => ("", every_mold)
+  "null"                     => ("", every_mold)
+  ""                         => ("", every_mold)
+}
+
+fn planted() -> Plots {
+  by_mold = Map.of(
+    Mold.all,
+    mold => (Text(mold.name), Plot { number: 20 + Int(mold), pinned: [Knife { turn: 1.5 }] }),
+  )
+  Plots { last_chosen: :star, by_mold }
+}
+
+// Where a mold's name and entry are in a save of `planted()`.
+fn span_of(mold: Mold, save: Str) -> (Int, Int) {
+  entry = "\"{mold.name}\":{json.encode(planted().plot(mold))}"
+  start = save.find_bytes(entry) else panic("no entry")
+  (start, start + entry.size)
+}
+
+test "wherever a save is cut short, the entries before that are kept, and the rest are named" {
+  (whole, save) = (planted(), json.encode(planted()))
+  ends = Mold.all.map(mold => span_of(mold, save).1)
+  for size in 0..save.size {
+    mended = salvage(save.first_bytes(size))
+    for mold in Mold.all {
+      is_whole = ends[Int(mold)] <= size
+      expect (size, mended.plot(mold)) == (size, if is_whole { whole.plot(mold) } else { Plot {} })
+      expect (size, mended.lost.has(mold)) == (size, not is_whole)
+    }
+  }
+}
+
+test "a character that's added, changed or dropped anywhere in one entry costs no other mold" {
+  (whole, save) = (planted(), json.encode(planted()))
+  damaged = each(Mold.box, Mold.star, Mold.globe)
+  (stray, dropped) = (each("", "x", `"`, ",", ":", `{`, `}`, "[", "]", `\`), each(0, 1))
+  (start, end) = span_of(damaged, save)
+  for at in start..end {
+    text = concat([save.bytes[..at], stray, save.bytes[at + dropped..]]).utf8_lossy()
+    mended = salvage(text)
+    expect (text, Mold.all.all(mold => mold == damaged or mended.plot(mold) == whole.plot(mold)))
+      == (text, true)
+    expect mended.lost.all(mold => mold == damaged)
+
+    // Damage that leaves a save readable, such as a dropped digit, can't be noticed.
+    if json.try_decode<Plots>(text) is none {
+      expect (text, mended.lost.has(damaged)) == (text, mended.plot(damaged) != whole.plot(damaged))
+    }
+  }
+}
