@@ -26,6 +26,8 @@ The hunt is over when the grub and all eight stretches of its tunnel have a pin,
 
 Each mold has 99 melons, and the browser keeps each mold's melon and pins until you ask for a new one. Its tabs share them. A browser that's killed may lose its last minute of pins, and two tabs that save at the same instant may lose one change.
 
+If the save is damaged, each mold whose own entry can be read keeps its melon and pins, and any other starts at no. 1. A last choice of mold that can't be read opens Box. A sentence names the molds that were lost, and stays, across reloads and tabs, until it's dismissed. If the save is no longer JSON, as when it's cut short, there's no telling which molds it had, so the sentence names all that weren't found. The damaged text is kept under "plots.unread" before anything is written over it, and any later ones under "plots.unread.2" and so on. Damage that leaves a readable save isn't noticed, such as a changed digit, a misspelled name, or null for a list.
+
 ## The rules that it keeps
 
 The proofs are about spots on a grid of hundredths of a millimeter, and about calls that return without a panic. They stop at state/ and views/, which are only tested. There are only 693 ripe melons, so where a test covers "every melon", it grows them all.

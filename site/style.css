@@ -44,6 +44,10 @@ button:not(.primary, .danger, .plain, :disabled):hover { background: var(--line)
 dialog { background: var(--night); border: 1px solid var(--line); color: var(--cream) }
 kbd kbd { background: var(--line); color: var(--cream); font-size: 0.9rem }
 
+.loss { display: flex; align-items: center; justify-content: space-between; gap: 0.75rem }
+main > header .loss p { color: var(--cream) }
+.loss button { flex: none }
+
 /* The molds */
 
 .molds { display: grid; grid-template-columns: repeat(4, 1fr); gap: 0.375rem }

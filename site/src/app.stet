@@ -8,6 +8,7 @@ import ./views/board { Board }
 import ./views/cutaway { Cutaway }
 import ./views/finds { Finds }
 import ./views/guide { Guide }
+import ./views/loss { Loss }
 import ./views/molds { Molds }
 import ./views/sliders { Sliders }
 
@@ -18,6 +19,7 @@ view Page() {
     <header>
       <h1>"Through the " <em>"Square Melon"</em></h1>
       <p>"A grub has eaten its way into this melon. Track it down, one slice at a time."</p>
+      <Loss/>
       <Molds/>
     </header>
     <section class="stage" aria-label="Cutting board">

@@ -1,4 +1,5 @@
 // What the page tells the visitor.
+import ./fruit/mold { Mold }
 import ./pins { Find, Tally, stretch_count }
 
 pub const welcome =
@@ -46,4 +47,23 @@ pub fn ending(tunnel_mm: F64, seeds_left: Int) -> Text {
   "{followed}, and have {seeds_left.with_noun("seed", "seeds")} left to find."
 }
 
+pub fn on_losing(lost: [Mold]) -> Text {
+  require not lost.is_empty()
+
+  names = Mold.all.filter(mold => lost.has(mold)).map(mold => mold.label)
+  if names.size == Mold.all.size {
+    return "Your saved hunt couldn't be read, so every mold has started afresh."
+  }
+
+  last = names.size - 1
+  subject = if last == 0 {
+    "{names[0]} has"
+  } else {
+    "{names[..last].join(", ")} and {names[last]} have"
+  }
+
+  "Part of your saved hunt couldn't be read, so {subject} started afresh."
+}
+
+expect on_losing([:globe, :box, :star]).ends_with("so Box, Star and Globe have started afresh.")
 expect ending(304.0, 0) == "You followed 30 cm of tunnel, and found every seed."

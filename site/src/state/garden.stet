@@ -5,16 +5,25 @@ import ../fruit/melon { Recipe }
 import ../fruit/mold { Mold }
 import ../knife { Knife }
 import ../plots { Plot, Plots }
+import ../salvage { salvage }
 import ./hand
 import ./motion { animate }
 
-live saved = storage.slot("plots", Plots {})
+const save_key = "plots"
+
+live saved = storage.slot(save_key, Plots {})
+
+// While the slot can't read its text, the page goes by what could be salvaged from that.
+var salvaged = salvage_stored()
+live other_tabs = storage.watch(save_key, on.outside_change: read_again())
+live kept = @salvaged else @saved.value
+pub live lost = @kept.lost
 
 // Each tab has its own choice of mold.
-pub var chosen: Mold = @saved.value.last_chosen
+pub var chosen: Mold = @kept.last_chosen
 var ripeness = 0.0
 
-pub live plot = @saved.value.plot(@chosen)
+pub live plot = @kept.plot(@chosen)
 pub live ripe_recipe = Recipe { form: Form { mold: @chosen }, number: @plot.number }
 pub live fruit = @ripe_recipe.grow()
 
@@ -24,22 +33,46 @@ pub live is_ripe = @ripeness >= 1.0
 
 pub fn choose(mold: Mold) {
   @chosen = mold
-  @saved.change(it => it.last_chosen = mold)
+  change(it => it.last_chosen = mold)
 }
 
 pub fn add_pin(cut: Knife) {
   (shape, seen) = (@chosen, @plot)
-  @saved.change(it => it.add_pin(shape, seen, cut))
+  change(it => it.add_pin(shape, seen, cut))
 }
 
 pub fn remove_pin(cut: Knife) {
   (shape, seen) = (@chosen, @plot)
-  @saved.change(it => it.remove_pin(shape, seen, cut))
+  change(it => it.remove_pin(shape, seen, cut))
 }
 
 pub fn replant(seen: Plot) {
   shape = @chosen
-  @saved.change(it => it.replant(shape, seen))
+  change(it => it.replant(shape, seen))
+}
+
+pub fn dismiss_loss() {
+  seen = @lost
+  change(it => it.dismiss_loss(seen))
+}
+
+fn change(make_change: pure fn(edit Plots)) {
+  read_again()
+
+  // The slot copies a damaged text to "plots.unread" before it writes over it.
+  if @salvaged.take() is some(mended) { @saved.set(mended) }
+  @saved.change(make_change)
+}
+
+fn read_again() {
+  @saved.read_again()
+  @salvaged = salvage_stored()
+}
+
+fn salvage_stored() -> Plots? {
+  // After a failed save the text stays damaged, but the slot has what was salvaged, and more.
+  if not @saved.is_unreadable or @saved.has_failed { return none }
+  salvage(try Storage.get(:local, save_key))
 }
 
 task swell {

@@ -138,6 +138,7 @@ const sound_entry = `{"number":2,"pinned":[{"pivot":{"y":-22}}]}`
 const star_damaged =
   `{"last_chosen":"box","by_mold":{"box":` + sound_entry + `,"star":{"number":1000}}}`
 
+const choice_damaged = `{"last_chosen":"banana","by_mold":{"box":` + sound_entry + `}}`
 const star_lost = "Part of your saved hunt couldn't be read, so Star has started afresh."
 const all_lost = "Your saved hunt couldn't be read, so every mold has started afresh."
 
@@ -166,8 +167,9 @@ test "a damaged Star costs Box nothing, and the page says so until it's dismisse
 test "a bad choice of mold loses nothing, and a save with nothing to read loses every mold" {
   set_time_limit(2m)
   (save, shown, told) = each(
-    (some(`{"last_chosen":"banana","by_mold":{"box":` + sound_entry + `}}`), "2, 1 of 3", ""),
+    (some(choice_damaged), "2, 1 of 3", ""),
     (some(`{"by_mold":{"bo`), "1, 0 of 3", all_lost),
+    (some(`{"last_chosen":"banana"}`), "1, 0 of 3", ""),
     (none, "1, 0 of 3", ""),
   )
 
@@ -211,4 +213,65 @@ test "whichever entries are damaged, and however, just those molds are lost, and
   expect Mold.all.map(shape => loss_told(tab).contains(shape.label))
     == wanted.map(kept => kept == Plot {})
   if wanted.has(Plot {}) { expect tab.stored(:local, "plots.unread") == save }
+}
+
+test "dismissing a loss first of all keeps the damaged text, and a later loss is told afresh" {
+  set_time_limit(2m)
+  tab = open_saved("")
+  tab.click("Dismiss")
+  tab.reload()
+  expect loss_told(tab) == "" and tab.stored(:local, "plots.unread") == ""
+
+  tab.store(:local, "plots", "[")
+  expect loss_told(tab) == all_lost
+  tab.store(:local, "plots", star_damaged)
+  expect melon_shown(tab) == "Box melon no. 2, 1 of 3" and loss_told(tab) == star_lost
+  tab.click("Dismiss")
+  expect loss_told(tab) == "" and tab.stored(:local, "plots.unread.2") == star_damaged
+  expect tab.stored(:local, "plots.unread") == ""
+}
+
+test "a tab that hadn't heard of the damage keeps the other molds too, and tells of the loss" {
+  set_time_limit(2m)
+  (save, told) = each((star_damaged, star_lost), (choice_damaged, ""))
+  tab = open_saved(`{"by_mold":{"box":` + sound_entry + `}}`)
+  tab.store(:local, "plots", save, is_heard: false)
+  click_slice(tab, 22.0, 13.0)
+  expect melon_shown(tab) == "Box melon no. 2, 2 of 3" and loss_told(tab) == told
+  expect tab.stored(:local, "plots.unread") == save
+}
+
+test "two tabs that opened the same damaged save keep both their pins, and dismiss it once" {
+  set_time_limit(2m)
+  (one, other) = (open_saved(star_damaged), open_ripe())
+  click_slice(one, 22.0, 13.0)
+  click_slice(other, -22.0, 13.0)
+  expect loss_told(one) == star_lost
+  other.click("Dismiss")
+  wait(1s)
+  for tab in [one, other] {
+    expect melon_shown(tab) == "Box melon no. 2, 3 of 3" and loss_told(tab) == ""
+  }
+
+  expect one.stored(:local, "plots.unread") == star_damaged
+}
+
+test "a damaged save isn't written over when there's no room for its copy" {
+  set_time_limit(2m)
+
+  // The mended save would be shorter than this, so there would be room for that.
+  save = star_damaged + " ".repeat(500)
+  tab = open_saved(save)
+  tab.set_storage_full(true)
+  click_slice(tab, 22.0, 13.0)
+  tab.click(css(".loss button"))
+  click_slice(tab, -22.0, 13.0)
+  expect melon_shown(tab) == "Box melon no. 2, 3 of 3" and loss_told(tab) == ""
+  expect tab.stored(:local, "plots") == save
+
+  tab.set_storage_full(false)
+  tab.click("Pull out the last pin")
+  tab.reload()
+  expect melon_shown(tab) == "Box melon no. 2, 2 of 3"
+    and tab.stored(:local, "plots.unread") == save
 }
