@@ -26,13 +26,17 @@ table Action | keys: Str | label: Str                       | repeats: Bool {
 const step_mm = 2.0
 const step_degrees = 3.0
 
-live commands = Action.all.map(id => Command { id, label: id.label, keys: id.keys })
-var listener = shortcuts.Listener()
+const commands = Action.all.map(id => Command { id, label: id.label, keys: id.keys })
 
 pub fn press(event: KeyEvent) {
-  if not garden.is_ripe { return }
-  chosen = @listener.press(event, @commands) else return
-  if chosen.repeats or not event.repeat { perform(chosen) }
+  if garden.is_ripe and action_of(event) is some(chosen) { perform(chosen) }
+}
+
+fn action_of(event: KeyEvent) -> Action? {
+  // No shortcut is a sequence, so a listener has nothing to remember.
+  var listener = shortcuts.Listener()
+  chosen = try listener.press(event, commands)
+  if chosen.repeats or not event.repeat { chosen } else { none }
 }
 
 fn perform(chosen: Action) {
@@ -60,7 +64,7 @@ pub view KeysButton() {
   if @is_open {
     <Dialog aria-label="Keyboard shortcuts" on.close={@is_open = false}>
       <h2>"Keyboard shortcuts"</h2>
-      <shortcuts.Sheet commands={@commands}/>
+      <shortcuts.Sheet commands={commands}/>
       <button type="button" on.click={@is_open = false}>"Close"</button>
     </Dialog>
   }

@@ -71,3 +71,13 @@ test "any key that's held goes on moving the knife, or else does nothing more" {
     expect (held, knife_shown(tab) == knife) == (held, held is :pin | :unpin | :hint)
   }
 }
+
+// A test's tab has only a US keyboard, so these are the events that other layouts send.
+test action_of {
+  KeyEvent { key: "у", code: "KeyE" }               => some(:push)
+  KeyEvent { key: ";", code: "KeyQ" }               => some(:pull)
+  KeyEvent { key: "a", code: "KeyQ" }               => some(:turn_left)
+  KeyEvent { key: "у", code: "KeyE", ctrl: true }   => none
+  KeyEvent { key: "г", code: "KeyU" }               => some(:unpin)
+  KeyEvent { key: "г", code: "KeyU", repeat: true } => none
+}
