@@ -81,3 +81,32 @@ test action_of {
   KeyEvent { key: "г", code: "KeyU" }               => some(:unpin)
   KeyEvent { key: "г", code: "KeyU", repeat: true } => none
 }
+
+const us_layout = "q w e r t y u i o p a s d f g h j k l ; z x c v b n m"
+
+test "in any layout, a key does what its letter does, or else what's in its place on a US keyboard" {
+  layout = each(
+    "й ц у к е н г ш щ з ф ы в а п р о л д ж я ч с м и т ь",
+    "Й Ц У К Е Н Г Ш Щ З Ф Ы В А П Р О Л Д Ж Я Ч С М И Т Ь",
+    "; ς ε ρ τ υ θ ι ο π α σ δ φ γ η ξ κ λ Dead ζ χ ψ ω β ν μ",
+    "A Z E R T Y U I O P Q S D F G H J K L M W X C V B N ,",
+    "' , . p y f g c r l a o e u i d h t n s ; q j k x b m",
+    "b é p o è Dead v d l j a u i e , c t s r n à y x . k ' q",
+    "Dead ".repeat(27),
+  )
+    .words()
+    .list()
+  for at, place in us_layout.words().list() {
+    (typed, code) =
+      (layout[at], if place == ";" { "Semicolon" } else { "Key{place.upper_ascii()}" })
+    is_letter = "abcdefghijklmnopqrstuvwxyz".contains(typed.lower_ascii())
+    wanted = Action.all.first_where(
+      it => it.keys.equals_no_case_ascii(if is_letter { typed } else { place })
+    )
+    plain = KeyEvent { key: typed, code }
+    expect (typed, action_of(plain)) == (typed, wanted)
+    expect action_of(KeyEvent { ..plain, ctrl: true }) is none
+    expect action_of(KeyEvent { ..plain, alt: true }) is none
+    expect action_of(KeyEvent { ..plain, meta: true }) is none
+  }
+}
