@@ -35,8 +35,14 @@ pub fn press(event: KeyEvent) {
 fn action_of(event: KeyEvent) -> Action? {
   // No shortcut is a sequence, so a listener has nothing to remember.
   var listener = shortcuts.Listener()
-  chosen = try listener.press(event, commands)
+  chosen = try listener.press(KeyEvent { ..event, key: letter_of(event) }, commands)
   if chosen.repeats or not event.repeat { chosen } else { none }
+}
+
+// A key that types no letter from A to Z goes by its place, which has a name such as "KeyE".
+fn letter_of(event: KeyEvent) -> Text {
+  if event.key.size == 1 and event.key[0] is 'a'..='z' | 'A'..='Z' { return event.key }
+  event.code.strip_prefix("Key")?.lower_ascii() else event.key
 }
 
 fn perform(chosen: Action) {
@@ -65,6 +71,11 @@ pub view KeysButton() {
     <Dialog aria-label="Keyboard shortcuts" on.close={@is_open = false}>
       <h2>"Keyboard shortcuts"</h2>
       <shortcuts.Sheet commands={commands}/>
+      <p>
+        "A key that types a letter from A to Z goes by that letter. "
+        "Any other goes by its place on a US keyboard. "
+        "Ctrl, Alt and Meta leave a key to the browser."
+      </p>
       <button type="button" on.click={@is_open = false}>"Close"</button>
     </Dialog>
   }

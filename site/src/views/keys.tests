@@ -28,6 +28,7 @@ test "the keys do nothing while their list is open" {
   tab = open_ripe()
   tab.click("Keys")
   expect tab.is_visible("Push the knife in")
+  expect tab.has_text(css("dialog"), "Any other goes by its place on a US keyboard.")
   for name in "e escape d".words() { tab.press(name) }
   expect readings(tab) == ["0 mm", "3°", "0°"] and not tab.is_visible("Push the knife in")
 }
