@@ -1,5 +1,9 @@
+import random
 import test_tabs { BrowserTab, css, wait }
-import ../helpers { click_slice, counts, open_saved }
+import ../fruit/melon { Melon }
+import ../helpers { board, click_slice, counts, open_saved }
+import ../paint/inside { color_at }
+import ../paint/slice { spot_under }
 
 with test_tabs
 
@@ -38,4 +42,51 @@ test "a pin and the crosshair's keys leave both pictures sharp, and a push chang
   wait(1s)
   expect sides(tab) == sharp
   for i, scene in Scene.all { expect sample(tab, scene) != before[i] }
+}
+
+const first = Melon.ripe(:box, 1)
+
+// Whether some pixels of the sharp slice are exactly those of this cut.
+fn shows(tab: BrowserTab, cut: Knife) -> Bool {
+  scale = tab.bounding_box(css("#slice")).width / 889.0
+  [300, 400, 500, 600].all(at => {
+    seen = tab.color_at(css("#slice"), (F64(at) + 0.5) * scale, (F64(at) + 0.5) * scale)
+    wanted = color_at(first, spot_under(cut.plane(), 889, 890 * at)).pixel()
+    seen.r + 256 * seen.g + 65536 * seen.b == Int(wanted & 0xffffff)
+  })
+}
+
+test "in any cut, nothing that stays in it blurs a picture, and at rest the slice is that cut's" {
+  set_time_limit(5m)
+  var rng = random.new(each(0..6))
+  (turn, tilt, push) = (rng.below(361) - 180, rng.below(361) - 180, rng.below(121) - 60)
+  cut = Knife { turn: F64(turn), tilt: F64(tilt) }.pushed_to(F64(push))
+  tab = open_saved(none)
+  for (name, amount) in [("Turn", turn), ("Tilt", tilt), ("Push", push)] {
+    tab.type(name, "{amount}")
+  }
+
+  wait(1s)
+
+  seed = first.seeds.pockets
+    .map(pocket => cut.plane().locate(pocket.center.point()))
+    .sorted_by(at => at.z.abs())[0]
+  always(
+    () => sides(tab) == sharp,
+    () => {
+      click_slice(tab, seed.x, seed.y)
+      click_slice(tab, 160.0 * rng.float() - 80.0, 160.0 * rng.float() - 80.0)
+      if tab.count(css(".found")) == 1 { tab.click(css(".found")) }
+      for _ in 0..10 { tab.press(["i", "j", "k", "l", "p", "u"][rng.below(6)]) }
+      wait(1s)
+    },
+  )
+  expect shows(tab, cut)
+
+  // The least turn of the wheel is a push of 0.03 mm.
+  tab.scroll_by(board, 0.0, 1.0)
+  expect sides(tab) != sharp
+  tab.press("l")
+  wait(1s)
+  expect sides(tab) == sharp and shows(tab, cut.pushed_to(F64(push) + 0.03))
 }
