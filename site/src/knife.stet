@@ -30,6 +30,12 @@ pub fn Plane.locate(self, point: Vector) -> Vector {
   Vector(offset.dot(@right), offset.dot(@up), offset.dot(@normal))
 }
 
+// Sliding the pivot rounds the plane a little differently, by far less than the fruit's grid.
+pub fn Knife.cuts_like(self, other: Knife) -> Bool {
+  (a, b) = (@plane(), other.plane())
+  a.origin.distance(b.origin) + a.right.distance(b.right) + a.up.distance(b.up) < 1e-8
+}
+
 // How far the knife has been pushed past the middle of the mold.
 pub fn Knife.depth(self) -> F64 { -@pivot.dot(@plane().normal) }
 

@@ -3,20 +3,28 @@ import ../knife { Knife }
 import ./motion { animate }
 
 pub var held = Knife {}
+
+// The knife as it was when its cut last changed. The pictures follow this, and so ignore the pivot.
+pub var cut = Knife {}
 pub live is_at_first_cut = @held.plane() == Knife {}.plane()
 
 // The visitor's own hand always wins over a glide.
 pub fn hold(knife: Knife) {
   glide_to.stop()
-  @held = knife
+  move_to(knife)
 }
 
 pub action glide_to(goal: Knife) {
   restart if running
 
   start = copy @held
-  await animate(900ms, share => @held = start.toward(goal, share * share * (3.0 - 2.0 * share)))
-  @held = goal
+  await animate(900ms, share => move_to(start.toward(goal, share * share * (3.0 - 2.0 * share))))
+  move_to(goal)
+}
+
+fn move_to(knife: Knife) {
+  @held = knife
+  if not knife.cuts_like(@cut) { @cut = knife }
 }
 
 pub fn push_to(depth: F64) { hold(@held.pushed_to(depth)) }

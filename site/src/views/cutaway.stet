@@ -12,7 +12,7 @@ pub view Cutaway() {
     <Picture
       scene={:outside}
       recipe={garden.recipe}
-      knife={hand.held}
+      knife={hand.cut}
       label="The cut melon in its mold"
     />
     if garden.is_ripe {
