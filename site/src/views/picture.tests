@@ -90,3 +90,15 @@ test "in any cut, nothing that stays in it blurs a picture, and at rest the slic
   wait(1s)
   expect sides(tab) == sharp and shows(tab, cut.pushed_to(F64(push) + 0.03))
 }
+
+test "both pictures sharpen by themselves when a phone's window becomes a desk's" {
+  set_time_limit(2m)
+  tab = open_saved(none)
+  tab.resize(390, 800)
+  tab.reload()
+  wait(1s)
+  expect sides(tab) == [512, 145]
+  tab.resize(1600, 1100)
+  wait(1s)
+  expect sides(tab) == [1243, 470]
+}
