@@ -102,3 +102,21 @@ test "both pictures sharpen by themselves when a phone's window becomes a desk's
   wait(1s)
   expect sides(tab) == [1243, 470]
 }
+
+test "after any resize or zoom, each picture is as sharp as a move of the knife would make it" {
+  set_time_limit(5m)
+  tab = open_saved(none)
+  wait(1s)
+
+  // Some of these change just the zoom, just the height or just the width.
+  windows = [(390, 800, 1.0), (390, 800, 2.0), (1000, 500, 1.0), (1000, 560, 1.0), (720, 560, 1.0)]
+  for (width, height, pixel_ratio) in windows {
+    before = sides(tab)
+    tab.resize(width, height, pixel_ratio: pixel_ratio)
+    wait(1s)
+    unaided = sides(tab)
+    for name in ["e", "q"] { tab.press(name) }
+    wait(1s)
+    expect unaided == sides(tab) and unaided != before
+  }
+}
