@@ -59,6 +59,8 @@ The proofs are about spots on a grid of hundredths of a millimeter, and about ca
 - Only tested: that the page passes on what she saw, and asks before it replaces a melon that has pins.
 - Only tested: that every melon's seeds and tunnel match a recorded fingerprint, as do the finds at a lattice of points in each mold's first melon. That runs as native code, and in Node as JavaScript, which grows the pins' melon, and as Wasm, which grows the picture's. Three melons are compared on the page too. A pin's place is saved exactly, and a save from the first version still loads.
 
+**A picture at rest is sharp, and shows the cut that the knife is in.** This is only tested. A picture is rough only while the fruit swells or the cut changes, so a pin or a move of the crosshair leaves it alone. It sharpens again when the window is resized or zoomed, up to 1,600 pixels across.
+
 How the fruit swells and bends, the thread between the pins, and the gestures are only tested.
 
 ## The code, in site/src

@@ -9,6 +9,8 @@ const largest_side = 1600
 
 // A canvas that's drawn roughly as soon as anything moves, and sharply once it has come to rest.
 pub view Picture(scene: Scene, recipe: Recipe, knife: Knife, label: Str) {
+  var wanted_side: Side? = none
+
   task draw_roughly {
     restart on recipe
 
@@ -24,15 +26,33 @@ pub view Picture(scene: Scene, recipe: Recipe, knife: Knife, label: Str) {
 
   task draw_sharply {
     run while recipe.form.ripeness >= 1.0
-    restart on recipe, knife
+    restart on recipe, knife, @wanted_side
 
     await sleep(150ms)
-    side = sharp_side(scene) else return
+    side = @wanted_side else return
     bytes = await draw_in_worker(scene, recipe, knife, side) else return
     show(scene, bytes, side)
   }
 
-  <canvas id={scene.name} role="img" aria-label={label}></canvas>
+  fn watch_size(canvas: HTMLCanvasElement) {
+    ResizeObserver(_ => @wanted_side = sharp_side(canvas)).observe(canvas)
+    if window.visual_viewport is some(viewport) {
+      viewport.on_resize(_ => @wanted_side = sharp_side(canvas))
+    }
+
+    // A zoom, or a move to another screen, can give the canvas more pixels at the same size.
+    loop {
+      @wanted_side = sharp_side(canvas)
+      _ = await window.match_media("(resolution: {window.device_pixel_ratio}dppx)").next_change()
+    }
+  }
+
+  <canvas
+    id={scene.name}
+    role="img"
+    aria-label={label}
+    on.mount={await watch_size(element)}
+  ></canvas>
 }
 
 fn draw_in_worker(scene: Scene, recipe: Recipe, knife: Knife, side: Side) -> List<u8>? {
@@ -44,9 +64,9 @@ fn canvas_of(scene: Scene) -> HTMLCanvasElement? {
 }
 
 // A few more pixels than a plain screen has are enough to smooth the edges.
-fn sharp_side(scene: Scene) -> Side? {
-  canvas = try canvas_of(scene)
-  wanted = F64(canvas.client_width) * max(window.device_pixel_ratio, 1.4)
+fn sharp_side(canvas: HTMLCanvasElement) -> Side? {
+  pinch = window.visual_viewport?.scale else 1.0
+  wanted = F64(canvas.client_width) * max(window.device_pixel_ratio * pinch, 1.4)
   Side.of(wanted.to_int_clamped(1, largest_side))
 }
 
