@@ -24,6 +24,8 @@ The sliders move the knife too, and over a picture, Ctrl with the wheel counts a
 
 A key that types a letter from A to Z goes by that letter. Any other, such as a Russian or a Greek one, goes by its place on a US keyboard. Ctrl, Alt and Meta leave a key to the browser.
 
+The view from outside shows the cut face at every angle but edge on, and no more of the inside. When the knife turns away, that view swings round after it, pins and all.
+
 The hunt is over when the grub and all eight stretches of its tunnel have a pin, in any order. A pin anywhere in the den finds the grub, even in a slice that misses its body. A find's token takes the knife back to where it was last pinned. No pin is added that would only repeat the last one: in the same thing, at the same angle, and within 2 mm.
 
 Each mold has 99 melons, and the browser keeps each mold's melon and pins until you ask for a new one. Its tabs share them. A browser that's killed may lose its last minute of pins, and two tabs that save at the same instant may lose one change.

@@ -11,21 +11,34 @@ import ./flesh { skin_color }
 import ./inside { color_at }
 import ./slice { Side, position_of }
 
-pub const camera = Knife { turn: 36.0, tilt: 22.0 }.plane()
-const light = Vector(0.1, 0.7, 0.7).unit()
-const glint = light.plus(camera.normal).unit()
+const home = Knife { turn: 36.0, tilt: 22.0 }.plane()
+
+// The light goes round with the camera, so these are in the camera's own axes.
+const light = home.locate(Vector(0.1, 0.7, 0.7).unit())
+const glint = light.plus(Vector { z: 1.0 }).unit()
+
+// The camera stays at home while the cut faces it. As the cut turns away, the camera swings round
+// to its front, and so sees the face as the slice shows it, and never its mirror image.
+pub fn camera_for(cut: Plane) -> Plane {
+  facing = home.normal.dot(cut.normal)
+  if facing >= 0.0 { return home }
+
+  // With 2 this would be home's reflection in the blade. With 3 the face opens out sooner.
+  Knife.facing(Vector {}, home.normal.minus(cut.normal.times(3.0 * facing)).unit()).plane()
+}
 
 // A line of sight. Distances along it are measured from where it passes the middle of the mold.
-data Ray { middle: Vector }
+data Ray { camera: Plane, middle: Vector }
 
-fn Ray.at(self, distance: F64) -> Vector { @middle.minus(camera.normal.times(distance)) }
+fn Ray.at(self, distance: F64) -> Vector { @middle.minus(@camera.normal.times(distance)) }
 
 pub fn picture(melon: Melon, plane: Plane, side: Side) -> List<u32> {
   claim result.size == side * side
 
+  camera = camera_for(plane)
   List.filled_by(side * side, pixel => {
     (x, y) = position_of(pixel, side)
-    color_along(Ray { middle: camera.point_at(x, y) }, melon, plane).pixel()
+    color_along(Ray { camera, middle: camera.point_at(x, y) }, melon, plane).pixel()
   })
 }
 
@@ -34,25 +47,17 @@ fn color_along(ray: Ray, melon: Melon, plane: Plane) -> Color {
   far = (reach * reach - ray.middle.dot(ray.middle)).sqrt()
 
   // The tiny number keeps this from being zero when the blade is seen edge on.
-  facing = camera.normal.dot(plane.normal) + 1e-12
+  facing = ray.camera.normal.dot(plane.normal) + 1e-12
   to_blade = plane.locate(ray.middle).z / facing
   on_blade = ray.at(to_blade)
-  is_on_face = facing > 0.0 and melon.form.level(on_blade) <= 1.0
-  if is_on_face { return color_at(melon, Spot.near(on_blade)) }
+  if melon.form.level(on_blade) <= 1.0 { return color_at(melon, Spot.near(on_blade)) }
 
   blade = blade_color(on_blade)
   wall = Form { mold: melon.form.mold }
   to_wall = ray.first_hit(wall, -far, far) else return blade
-  glass = glass_color(normal_at(wall, ray.at(to_wall)))
-
-  (from, to) = if facing > 0.0 {
-    (max(to_wall, to_blade), far)
-  } else {
-    (to_wall, min(to_blade, far))
-  }
-
-  to_fruit = ray.first_hit(melon.form, from, to) else return glass.over(blade)
-  lit_skin(melon, ray.at(to_fruit))
+  glass = glass_color(ray.camera.locate(normal_at(wall, ray.at(to_wall))))
+  to_fruit = ray.first_hit(melon.form, max(to_wall, to_blade), far) else return glass.over(blade)
+  lit_skin(melon, ray.at(to_fruit), ray.camera)
 }
 
 // Steps along the ray, in strides that shorten as it nears the skin.
@@ -76,10 +81,10 @@ fn normal_at(form: Form, point: Vector) -> Vector {
   }.unit()
 }
 
-fn lit_skin(melon: Melon, point: Vector) -> Color {
+fn lit_skin(melon: Melon, point: Vector, camera: Plane) -> Color {
   spot = Spot.near(point)
   if melon.beads().any(bead => bead.holds(spot)) { return hex(0x3a2410) }
-  normal = normal_at(melon.form, point)
+  normal = camera.locate(normal_at(melon.form, point))
   skin_color(melon.form.to_plan(point).unit())
     .mix(hex(0x06170f), 0.7 * ramp(normal.dot(light), 0.9, -0.5))
     .mix(hex(0xf6ffe6), 0.35 * ramp(normal.dot(glint), 0.95, 1.0))
@@ -87,7 +92,7 @@ fn lit_skin(melon: Melon, point: Vector) -> Color {
 
 // Glass shows most where it's seen edge on.
 fn glass_color(normal: Vector) -> Color {
-  edge = ramp(normal.dot(camera.normal), 0.6, -0.1)
+  edge = ramp(normal.z, 0.6, -0.1)
   clear.mix(hex(0xd6f5e6), 0.05 + 0.3 * edge + 0.2 * ramp(normal.dot(glint), 0.9, 1.0))
 }
 

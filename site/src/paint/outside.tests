@@ -2,7 +2,8 @@ import random
 import ../fruit/mold { Mold }
 
 fn seen_at(point: Vector, melon: Melon, knife: Knife) -> Color {
-  color_along(Ray { middle: point.across(camera.normal) }, melon, knife.plane())
+  camera = camera_for(knife.plane())
+  color_along(Ray { camera, middle: point.across(camera.normal) }, melon, knife.plane())
 }
 
 test "the cut face has the slice's own colors" {
@@ -17,7 +18,7 @@ test "the cut face goes right out to the skin" {
   expect seen_at(edge, grown, Knife {}) == color_at(grown, Spot.near(edge))
 }
 
-test "in every mold, all of a cut that faces the viewer has the slice's colors" {
+test "in every mold, and at any angle, all of the cut face has the slice's colors" {
   grown = Melon.ripe(each(Mold.all), 1)
   var rng = random.new(1)
   for level in [0.3, 0.6, 0.9, 0.99, 0.999] {
@@ -25,15 +26,44 @@ test "in every mold, all of a cut that faces the viewer has the slice's colors" 
       way = Vector(rng.normal(), rng.normal(), rng.normal()).unit()
       spot = Spot.near(grown.form.from_plan(way.times(level)))
       cut = Knife { pivot: spot.point(), turn: 360.0 * rng.float(), tilt: 360.0 * rng.float() }
-      if cut.plane().normal.dot(camera.normal) > 0.0 {
-        expect seen_at(spot.point(), grown, cut) == color_at(grown, spot)
-      }
+      expect seen_at(spot.point(), grown, cut) == color_at(grown, spot)
     }
   }
 }
 
-test "no flesh shows when the knife misses the fruit, or when the cut faces away" {
-  cut = each(Knife {}.pushed_to(-100.0), Knife { turn: 180.0 })
+test "the camera is always in front of the cut, and never sees less of it than it would from home" (
+  turn: i16,
+  tilt: i16,
+) {
+  cut = Knife { turn: F64(turn), tilt: F64(tilt) }.plane()
+  from_home = home.normal.dot(cut.normal)
+  expect camera_for(cut).normal.dot(cut.normal) > from_home.abs() - 1e-9
+  if from_home > 0.0 { expect camera_for(cut) == home }
+}
+
+test "at any angle, all that's solid beside the cut face is skin, or the hole in it" {
+  grown = Melon.ripe(each(Mold.all), 1)
+  var rng = random.new(1)
+  for _ in 0..2000 {
+    // The first of these is edge on.
+    (turn, tilt) = if rng.below(10) == 0 {
+      (126.0, 0.0)
+    } else {
+      (360.0 * rng.float(), 360.0 * rng.float())
+    }
+
+    cut = Knife { turn, tilt }.pushed_to(160.0 * rng.float() - 80.0)
+    (plane, sight) = (cut.plane(), camera_for(cut.plane()).normal)
+    point = Vector(rng.normal(), rng.normal(), rng.normal()).times(50.0)
+    on_blade = point.minus(sight.times(plane.locate(point).z / sight.dot(plane.normal)))
+    if grown.form.level(on_blade) <= 1.0 { continue }
+    seen = seen_at(point, grown, cut)
+    expect seen.opacity < 1.0 or seen.green > seen.red or seen == hex(0x3a2410)
+  }
+}
+
+test "no flesh shows when the knife misses the fruit" {
+  cut = Knife { turn: each(0.0, 180.0) }.pushed_to(-100.0)
   seen = seen_at(Vector {}, Melon.ripe(:box, 1), cut)
   expect seen.opacity == 1.0 and seen.green > seen.red
 }

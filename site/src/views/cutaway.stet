@@ -1,5 +1,6 @@
 // The small view from outside, which shows where the knife and all the pins are.
-import ../paint/outside { camera }
+import ../knife { Plane }
+import ../paint/outside { camera_for }
 import ../state/garden
 import ../state/hunt
 import ./marks { Overlay, Thread, move_to }
@@ -8,6 +9,8 @@ import ./grip { Grip }
 import ./picture { Picture }
 
 pub view Cutaway() {
+  live camera = camera_for(hand.cut.plane())
+
   <Grip class="cutaway">
     <Picture
       scene={:outside}
@@ -17,13 +20,13 @@ pub view Cutaway() {
     />
     if garden.is_ripe {
       <Overlay>
-        if hunt.is_over { <Route/> }
-        <Thread plane={camera}/>
+        if hunt.is_over { <Route camera={@camera}/> }
+        <Thread plane={@camera}/>
         for i, pin in hunt.placed key i {
           <circle
             class="dot"
             class.on-trail={pin.find is :stretch(_) | :grub}
-            transform={move_to(camera.locate(pin.cut.pivot))}
+            transform={move_to(@camera.locate(pin.cut.pivot))}
             r="3"
           />
         }
@@ -33,7 +36,7 @@ pub view Cutaway() {
 }
 
 // The tunnel's true course is the reward for having followed it.
-view Route() {
+view Route(camera: Plane) {
   points = garden.fruit.beads().map(bead => {
     seen = camera.locate(bead.center.point())
     "{seen.x.to_fixed(1)},{(-seen.y).to_fixed(1)}"

@@ -1,6 +1,6 @@
-import test_tabs { BrowserTab, css }
+import test_tabs { BrowserTab, css, wait }
 import ../fruit/melon { Melon }
-import ../helpers { click_point, click_slice, open_ripe }
+import ../helpers { click_point, click_slice, open_ripe, open_saved, readings }
 
 with test_tabs
 
@@ -15,11 +15,36 @@ test "a pin is drawn where it was put, from the front, from behind and from outs
   tab = open_ripe()
   click_slice(tab, 22.0, 13.0)
   expect tab.attribute(css("g:has(> .pin)"), "transform") == "translate(22.0 -13.0)"
-  tab.type("Turn", "180")
-  expect tab.attribute(css("g:has(> .pin)"), "transform") == "translate(-22.0 -13.0)"
 
   // It's 22 cos 36° to the right, and 13 cos 22° - 22 sin 36° sin 22° up.
   expect tab.attribute(css(".dot"), "transform") == "translate(17.8 -7.2)"
+  tab.type("Turn", "180")
+  expect tab.attribute(css("g:has(> .pin)"), "transform") == "translate(-22.0 -13.0)"
+
+  // The camera has gone round behind, so its angles are now 160.0° and 13.2°.
+  expect tab.attribute(css(".dot"), "transform") == "translate(-20.7 -10.9)"
+}
+
+fn follow_hints(tab: BrowserTab, count: Int) {
+  for _ in 0..count {
+    tab.click("Show me the way")
+    tab.press("p")
+  }
+
+  wait(1s)
+}
+
+test "a cut that faces away shows its flesh from outside, with the pin's dot on the tunnel" {
+  set_time_limit(2m)
+  tab = open_saved(none)
+  follow_hints(tab, 4)
+  expect readings(tab) == ["70 mm", "-41°", "-67°"]
+  (frame, dot) = (tab.bounding_box(css("#outside")), tab.bounding_boxes(css(".dot"))[3])
+  (x, y) = (dot.x + dot.width / 2.0 - frame.x, dot.y + dot.height / 2.0 - frame.y)
+  (under, beside) =
+    (tab.color_at(css("#outside"), x, y), tab.color_at(css("#outside"), x - 12.0, y - 15.0))
+  expect under.a == 255 and under.g < under.r < 110
+  expect beside.r > 200 and beside.g < 150
 }
 
 test "the thread runs from the pin that's nearer the rind to the deeper one" {
