@@ -26,6 +26,8 @@ A key that types a letter from A to Z goes by that letter. Any other, such as a 
 
 The view from outside shows the cut face at every angle but edge on, and no more of the inside. When the knife turns away, that view swings round after it, pins and all.
 
+The seed tray and the chosen mold's icon take the color of the melon's flesh, which is red, yellow or orange.
+
 The hunt is over when the grub and all eight stretches of its tunnel have a pin, in any order. A pin anywhere in the den finds the grub, even in a slice that misses its body. A find's token takes the knife back to where it was last pinned. No pin is added that would only repeat the last one: in the same thing, at the same angle, and within 2 mm.
 
 Each mold has 99 melons, and the browser keeps each mold's melon and pins until you ask for a new one. Its tabs share them. A browser that's killed may lose its last minute of pins, and two tabs that save at the same instant may lose one change.

@@ -55,7 +55,7 @@ main > header .loss p { color: var(--cream) }
 .molds svg { width: 2.1rem; height: 2.1rem }
 .molds polygon { fill: transparent; stroke: var(--sage); stroke-width: 14; stroke-linejoin: round; transition: fill 0.3s }
 .molds button[aria-pressed="true"] { border-color: var(--rind) }
-.molds [aria-pressed="true"] polygon { fill: var(--flesh); stroke: var(--rind); stroke-width: 22 }
+.molds [aria-pressed="true"] polygon { fill: var(--melon); stroke: var(--rind); stroke-width: 22 }
 .molds .replant { white-space: nowrap }
 .molds .replant svg { padding: 0.2rem; color: var(--rind) }
 
@@ -111,8 +111,8 @@ main > header .loss p { color: var(--cream) }
 .chambers { display: flex; gap: 0.4rem }
 .chambers .token { width: 2.8rem; height: 1.5rem; border-radius: 100% 10% }
 .chambers .found { background: var(--flesh); color: var(--night); font-weight: 700 }
-.seed-tray { display: grid; grid: repeat(7, 1rem) / auto-flow 1fr; gap: 0.2rem 0; justify-items: center; padding: 0.6rem; border-radius: var(--radius); background: #d9454f; box-shadow: inset 0 0 0 2px #4f9440, inset 0 0 0 5px #eef1c4 }
-.seed-tray .token { width: 0.65rem; height: 1rem; border-radius: 50% / 70% 70% 30% 30%; background: #ffffff38 }
+.seed-tray { display: grid; grid: repeat(7, 1rem) / auto-flow 1fr; gap: 0.2rem 0; justify-items: center; padding: 0.6rem; border-radius: var(--radius); background: var(--melon); box-shadow: inset 0 0 0 2px #4f9440, inset 0 0 0 5px #eef1c4 }
+.seed-tray .token { width: 0.65rem; height: 1rem; border-radius: 50% / 70% 70% 30% 30%; background: #ffffff48; box-shadow: inset 0 0 0 1px #4a1a0055 }
 .seed-tray .found { background: #1f1112 }
 
 /* The knife */

@@ -2,6 +2,8 @@ import icons { Icon }
 import site
 import widgets/dialog
 import ./knife { Knife }
+import ./paint/flesh { plain_flesh_color }
+import ./state/garden
 import ./state/hand
 import ./views/keys { KeysButton }
 import ./views/board { Board }
@@ -15,7 +17,13 @@ import ./views/sliders { Sliders }
 const config = site.Config { base: "./", wasm: ["site/src/engine"] }
 
 view Page() {
-  <main class="dark" on.keydown={keys.press(event)}>
+  live melon = plain_flesh_color(garden.chosen).channels()
+
+  <main
+    class="dark"
+    style.--melon="rgb({@melon.0} {@melon.1} {@melon.2})"
+    on.keydown={keys.press(event)}
+  >
     <header>
       <h1>"Through the " <em>"Square Melon"</em></h1>
       <p>"A grub has eaten its way into this melon. Track it down, one slice at a time."</p>

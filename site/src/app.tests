@@ -1,5 +1,5 @@
 import test_tabs { css, open_blank_tab, open_tab, wait }
-import ./helpers { color_seen, open_ripe, readings, ripen }
+import ./helpers { color_seen, open_ripe, open_saved, readings, ripen }
 
 with test_tabs
 
@@ -66,4 +66,13 @@ test "on a phone, the slice and the sliders are on the first screen" {
   tab.resize(390, 844)
   sliders = tab.bounding_box(css(".sliders"))
   expect sliders.y + sliders.height <= 844.0 and not tab.overflows_horizontally(css("html"))
+}
+
+test "the seed tray and the chosen mold's icon are given the melon's own color" {
+  set_time_limit(2m)
+  tab = open_saved(none)
+  for (label, color) in [("Star", "250 201 57"), ("Pyramid", "250 140 57"), ("Box", "240 65 80")] {
+    tab.click(label)
+    expect tab.attribute(css("main"), "style") == "--melon: rgb({color});"
+  }
 }

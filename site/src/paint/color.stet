@@ -38,6 +38,9 @@ pub fn Color.pixel(self) -> u32 {
     | (byte(@opacity * 255.0) << 24)
 }
 
+// This leaves out the opacity.
+pub fn Color.channels(self) -> (u32, u32, u32) { (byte(@red), byte(@green), byte(@blue)) }
+
 fn byte(channel: F64) -> u32 { u32(channel.to_int_clamped(0, 255)) }
 
 fn between(from: F64, to: F64, share: F64) -> F64 { from + (to - from) * share }

@@ -36,6 +36,9 @@ table variety(mold: Mold) -> Variety {
   else               => red
 }
 
+// The flesh without its grain, for the parts of the page that take the melon's color.
+pub fn plain_flesh_color(mold: Mold) -> Color { variety(mold).deep.mix(variety(mold).bright, 0.7) }
+
 pub fn flesh_color(mold: Mold, place: Vector, point: Vector) -> Color {
   colors = variety(mold)
   level = place.length()
