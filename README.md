@@ -26,7 +26,7 @@ A key that types a letter from A to Z goes by that letter. Any other, such as a 
 
 The view from outside shows the cut face at every angle but edge on, and no more of the inside. When the knife turns away, that view swings round after it, pins and all.
 
-The seed tray and the chosen mold's icon take the color of the melon's flesh, which is red, yellow or orange.
+The seed tray and the chosen mold's icon take the color of the melon's flesh, which is red, yellow or orange. The thread and the dots of far pins have a dark edge, to show on all three. A dot fades out between 30 and 40 mm from the slice, unless it's on the trail.
 
 The hunt is over when the grub and all eight stretches of its tunnel have a pin, in any order. A pin anywhere in the den finds the grub, even in a slice that misses its body. A find's token takes the knife back to where it was last pinned. No pin is added that would only repeat the last one: in the same thing, at the same angle, and within 2 mm.
 

@@ -85,10 +85,12 @@ main > header .loss p { color: var(--cream) }
 .pin path { stroke: #e8edf0; stroke-width: 0.7; stroke-linecap: round }
 .pin circle, .far-pin, .dot { fill: var(--head) }
 .pin .shine { fill: #fff }
-.far-pin { stroke: #0008; stroke-width: 0.3 }
+.far-pin { stroke: var(--night); stroke-width: 0.7 }
 .dot { stroke: var(--night); stroke-width: 1 }
 .thread { stroke: var(--trail); stroke-width: 2; stroke-linecap: round }
-.board .thread { stroke-width: 0.6; stroke-dasharray: 0.1 1.8 }
+.casing { stroke: var(--night); stroke-width: 3.8; stroke-linecap: round }
+.board .thread { stroke-width: 0.8; stroke-dasharray: 1.6 1.8 }
+.board .casing { stroke-width: 1.7 }
 .halo { fill: none; stroke: #fff; stroke-width: 0.6; opacity: 0.85 }
 .mouth { fill: none; stroke: var(--trail); stroke-width: 1; animation: beckon 1.2s ease-in-out infinite alternate }
 .marks text { fill: var(--cream); font: italic 6.5px var(--font-heading); text-anchor: middle; stroke: var(--night); stroke-width: 1.6; stroke-linejoin: round; paint-order: stroke }

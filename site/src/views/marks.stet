@@ -11,6 +11,7 @@ import ./molds { outline }
 
 // A mark is in the slice if it's within this many millimeters of it.
 const slice_thickness = 2.5
+const far_pin_reach = 40.0
 
 pub view Marks() {
   live plane = hand.held.plane()
@@ -46,16 +47,29 @@ pub view Overlay(children: view()) {
   </svg>
 }
 
+// No one color shows on flesh, rind and tunnel alike, so a bright thread lies on a dark one.
 pub view Thread(plane: Plane) {
-  for i, (from, to) in hunt.thread key i {
-    (start, end) = (plane.locate(from), plane.locate(to))
-    <line class="thread" x1={start.x} y1={-start.y} x2={end.x} y2={-end.y}/>
+  for is_casing in [true, false] {
+    for i, (from, to) in hunt.thread key i {
+      (start, end) = (plane.locate(from), plane.locate(to))
+      <line
+        class={if is_casing { "casing" } else { "thread" }}
+        x1={start.x}
+        y1={-start.y}
+        x2={end.x}
+        y2={-end.y}
+      />
+    }
   }
 }
 
-// A pin that the knife has left is a dot, which fades with distance.
+// A pin that the knife has left is a dot, which shrinks with distance. The farthest dots fade out,
+// or a hundred seeds would crowd the slice, but those on the trail stay with their thread.
 view PinHead(find: Find, at: Vector) {
-  <g class.on-trail={find is :stretch(_) | :grub} transform={move_to(at)}>
+  is_on_trail = find is :stretch(_) | :grub
+  nearness = max(1.0 - at.z.abs() / far_pin_reach, 0.0)
+
+  <g class.on-trail={is_on_trail} transform={move_to(at)}>
     if at.z.abs() <= slice_thickness {
       <g class="pin">
         <path d="M0 0L3.4 -7"/>
@@ -63,7 +77,8 @@ view PinHead(find: Find, at: Vector) {
         <circle class="shine" cx="2.7" cy="-7.8" r="0.7"/>
       </g>
     } else {
-      <circle class="far-pin" r="1.2" opacity={max(0.8 - at.z.abs() / 50.0, 0.0).to_fixed(2)}/>
+      opacity = if is_on_trail { 1.0 } else { min(4.0 * nearness, 1.0) }
+      <circle class="far-pin" r={(1.5 + 0.7 * nearness).to_fixed(2)} opacity={opacity.to_fixed(2)}/>
     }
   </g>
 }

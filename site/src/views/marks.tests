@@ -65,3 +65,22 @@ test "a pinned seed gets its own ring, and lights its own token" {
   expect tab.attribute(css(".halo"), "transform") == move_to(seed)
   expect tab.attribute(css(".seed-tray .found:nth-child(25)"), "aria-label") == "Go back to seed 25"
 }
+
+test "on yellow flesh the thread has its dark casing, and none of its pins fades" {
+  set_time_limit(2m)
+  tab = open_saved(`{"last_chosen":"star"}`)
+  follow_hints(tab, 6)
+  tab.click("First cut")
+  expect tab.count(css(".board .casing")) == 5 and tab.count(css(".board .casing ~ .thread")) == 5
+  expect tab.count(css(".board .pin")) == 1 and tab.count(css(`.far-pin[opacity="1.00"]`)) == 5
+}
+
+test "a pin that's off the trail is clear up to 30 mm away, and gone at 40" {
+  set_time_limit(2m)
+  tab = open_saved(none)
+  click_slice(tab, 0.0, -22.0)
+  for (push, opacity) in [("3", "1.00"), ("-30", "1.00"), ("35", "0.50"), ("40", "0.00")] {
+    tab.type("Push", push)
+    expect tab.attribute(css(".far-pin"), "opacity") == opacity
+  }
+}
