@@ -30,6 +30,8 @@ The seed tray and the chosen mold's icon take the color of the melon's flesh, wh
 
 The hunt is over when the grub and all eight stretches of its tunnel have a pin, in any order. A pin anywhere in the den finds the grub, even in a slice that misses its body. A find's token takes the knife back to where it was last pinned. No pin is added that would only repeat the last one: in the same thing, at the same angle, and within 2 mm.
 
+Once the hunt is over, nothing is drawn over the den in either picture while the knife lays it open. It wears a ring. In the slice, the grub's pin stands on that ring, and the crosshair spreads its arms round it.
+
 Each mold has 99 melons, and the browser keeps each mold's melon and pins until you ask for a new one. Its tabs share them. A browser that's killed may lose its last minute of pins, and two tabs that save at the same instant may lose one change.
 
 If the save is damaged, each mold whose own entry can be read keeps its melon and pins, and any other starts at no. 1. A last choice of mold that can't be read opens Box. A sentence names the molds that were lost, and stays, across reloads and tabs, until it's dismissed. If the save is no longer JSON, as when it's cut short, there's no telling which molds it had, so the sentence names all that weren't found. The damaged text is kept under "plots.unread" before anything is written over it, and any later ones under "plots.unread.2" and so on. Damage that leaves a readable save isn't noticed, such as a changed digit, a misspelled name, or null for a list.

@@ -92,6 +92,8 @@ main > header .loss p { color: var(--cream) }
 .board .thread { stroke-width: 0.8; stroke-dasharray: 1.6 1.8 }
 .board .casing { stroke-width: 1.7 }
 .halo { fill: none; stroke: #fff; stroke-width: 0.6; opacity: 0.85 }
+.den-ring { fill: none; stroke: var(--trail); stroke-width: 1 }
+.cutaway .den-ring { stroke-width: 2.5 }
 .mouth { fill: none; stroke: var(--trail); stroke-width: 1; animation: beckon 1.2s ease-in-out infinite alternate }
 .marks text { fill: var(--cream); font: italic 6.5px var(--font-heading); text-anchor: middle; stroke: var(--night); stroke-width: 1.6; stroke-linejoin: round; paint-order: stroke }
 .remark { position: relative; min-height: 3em; font-size: 1rem; text-align: center; text-wrap: balance }

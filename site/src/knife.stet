@@ -1,6 +1,6 @@
 // The cutting plane. It passes through its pivot, and tilts about that point, so whatever is at
 // the pivot stays in the slice.
-import ./fruit/ball { Spot }
+import ./fruit/ball { Ball, Spot }
 import ./fruit/mold { reach }
 import ./fruit/vector { Vector }
 
@@ -28,6 +28,19 @@ pub fn Plane.spot_at(self, x: F64, y: F64) -> Spot { Spot.near(@point_at(x, y)) 
 pub fn Plane.locate(self, point: Vector) -> Vector {
   offset = point.minus(@origin)
   Vector(offset.dot(@right), offset.dot(@up), offset.dot(@normal))
+}
+
+pub data Circle { center: Vector, radius: F64 }
+
+// Where the plane cuts a ball, if it does.
+pub fn Plane.section_of(self, ball: Ball) -> Circle? {
+  at = @locate(ball.center.point())
+  squared = ball.radius_mm() * ball.radius_mm() - at.z * at.z
+  if squared > 0.0 {
+    Circle { center: @point_at(at.x, at.y), radius: squared.sqrt() }
+  } else {
+    none
+  }
 }
 
 // Sliding the pivot rounds the plane a little differently, by far less than the fruit's grid.

@@ -10,6 +10,13 @@ pub live tally = Tally.of_pins(@placed)
 pub live is_over = @tally.is_hunt_over()
 pub live thread = pins.thread(garden.fruit, @placed)
 
+// Once the hunt is over, the marks keep clear of the den wherever the knife lays it open.
+pub live open_den = if @is_over and garden.is_ripe and garden.fruit.beads().last() is some(den) {
+  hand.cut.plane().section_of(den)
+} else {
+  none
+}
+
 pub var remark: Text = words.welcome
 
 task greet {

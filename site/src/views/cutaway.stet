@@ -19,7 +19,7 @@ pub view Cutaway() {
       label="The cut melon in its mold"
     />
     if garden.is_ripe {
-      <Overlay>
+      <Overlay scene={:outside} plane={@camera}>
         if hunt.is_over { <Route camera={@camera}/> }
         <Thread plane={@camera}/>
         for i, pin in hunt.placed key i {

@@ -1,9 +1,10 @@
 // What's drawn over the slice. Its units are the fruit's millimeters, but with y pointing down.
+import ../engine { Scene }
 import ../fruit/ball { Ball }
 import ../fruit/mold { reach }
 import ../fruit/vector { Vector }
 import ../knife { Plane }
-import ../pins { Find }
+import ../pins { Pin }
 import ../state/garden
 import ../state/hand
 import ../state/hunt
@@ -13,10 +14,14 @@ import ./molds { outline }
 const slice_thickness = 2.5
 const far_pin_reach = 40.0
 
+// Where a pin's head is, from its point.
+const pin_head = Vector(3.4, 7.0, 0.0)
+const head_radius = 2.5
+
 pub view Marks() {
   live plane = hand.held.plane()
 
-  <Overlay>
+  <Overlay scene={:slice} plane={@plane}>
     if garden.is_ripe {
       <Thread plane={@plane}/>
       for i, find in hunt.tally.finds key i {
@@ -25,26 +30,60 @@ pub view Marks() {
         }
       }
       for i, pin in hunt.placed key i {
-        <PinHead find={pin.find} at={@plane.locate(pin.cut.pivot)}/>
+        <PinHead pin={pin} plane={@plane}/>
       }
       if not hunt.tally.finds.has(:stretch(0)) {
         <Mouth at={@plane.locate(garden.fruit.beads()[2].center.point())}/>
       }
-      <path
-        class="pivot"
-        transform={move_to(@plane.locate(hand.held.pivot))}
-        d="M-6 0h3M6 0h-3M0 -6v3M0 6v-3"
-      />
+      <Crosshair plane={@plane}/>
     } else if hand.is_at_first_cut {
       <polygon class="wall" points={outline(garden.chosen)}/>
     }
   </Overlay>
 }
 
-pub view Overlay(children: view()) {
+// Nothing is drawn over the open den. It wears a ring instead, as a pinned seed does.
+pub view Overlay(scene: Scene, plane: Plane, children: view()) {
   <svg class="marks" viewBox="{-reach} {-reach} {2.0 * reach} {2.0 * reach}" aria-hidden="true">
-    children()
+    <clipPath id="clearing-{Int(scene)}">
+      <path clip-rule="evenodd" d={all_but_the_den(plane)}/>
+    </clipPath>
+    <g clip-path="url(#clearing-{Int(scene)})">children()</g>
+    if hunt.open_den is some(den) {
+      <circle
+        class="den-ring"
+        transform={move_to(plane.locate(den.center))}
+        r={den.radius.to_fixed(1)}
+      />
+    }
   </svg>
+}
+
+fn all_but_the_den(plane: Plane) -> Text {
+  everything = circle_path(Vector {}, 2.0 * reach)
+  den = hunt.open_den else return everything
+  everything + circle_path(plane.locate(den.center), den.radius)
+}
+
+fn circle_path(at: Vector, radius: F64) -> Text {
+  half_turn = "a{radius} {radius} 0 0 0"
+  "M{at.x - radius} {-at.y}{half_turn} {2.0 * radius} 0{half_turn} {-2.0 * radius} 0z"
+}
+
+// Inside the open den, the crosshair spreads its arms until they're outside.
+view Crosshair(plane: Plane) {
+  pivot = hand.held.pivot
+  gap = if hunt.open_den is some(den) and pivot.distance(den.center) < den.radius {
+    3.0 + den.radius + pivot.distance(den.center)
+  } else {
+    3.0
+  }
+
+  <path
+    class="pivot"
+    transform={move_to(plane.locate(pivot))}
+    d="M{-gap} 0h-3M{gap} 0h3M0 {-gap}v-3M0 {gap}v3"
+  />
 }
 
 // No one color shows on flesh, rind and tunnel alike, so a bright thread lies on a dark one.
@@ -65,15 +104,16 @@ pub view Thread(plane: Plane) {
 
 // A pin that the knife has left is a dot, which shrinks with distance. The farthest dots fade out,
 // or a hundred seeds would crowd the slice, but those on the trail stay with their thread.
-view PinHead(find: Find, at: Vector) {
-  is_on_trail = find is :stretch(_) | :grub
+view PinHead(pin: Pin, plane: Plane) {
+  (at, degrees) = stance(pin, plane)
+  is_on_trail = pin.find is :stretch(_) | :grub
   nearness = max(1.0 - at.z.abs() / far_pin_reach, 0.0)
 
   <g class.on-trail={is_on_trail} transform={move_to(at)}>
     if at.z.abs() <= slice_thickness {
-      <g class="pin">
-        <path d="M0 0L3.4 -7"/>
-        <circle cx="3.4" cy="-7" r="2.5"/>
+      <g class="pin" transform="rotate({degrees})">
+        <path d="M0 0L{pin_head.x} {-pin_head.y}"/>
+        <circle cx={pin_head.x} cy={-pin_head.y} r={head_radius}/>
         <circle class="shine" cx="2.7" cy="-7.8" r="0.7"/>
       </g>
     } else {
@@ -83,14 +123,21 @@ view PinHead(find: Find, at: Vector) {
   </g>
 }
 
+// Where a pin is drawn, and how far it's turned. The grub's stands on the rim of the open den, and
+// any other whose head would be over the den leans the other way.
+fn stance(pin: Pin, plane: Plane) -> (Vector, Int) {
+  at = plane.locate(pin.cut.pivot)
+  den = hunt.open_den else return (at, 0)
+  middle = plane.locate(den.center)
+  if pin.find == :grub { return (middle.plus(pin_head.unit().times(den.radius)), 0) }
+  (at, if at.plus(pin_head).distance(middle) < den.radius + head_radius { 180 } else { 0 })
+}
+
 // A seed that has been pinned wears a ring in every slice that passes through its pocket.
 view Halo(pocket: Ball, plane: Plane) {
-  at = plane.locate(pocket.center.point())
-  squared = pocket.radius_mm() * pocket.radius_mm() - at.z * at.z
+  ring = plane.section_of(pocket) else return
 
-  if squared > 0.0 {
-    <circle class="halo" transform={move_to(at)} r={squared.sqrt().to_fixed(1)}/>
-  }
+  <circle class="halo" transform={move_to(plane.locate(ring.center))} r={ring.radius.to_fixed(1)}/>
 }
 
 view Mouth(at: Vector) {

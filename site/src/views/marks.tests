@@ -1,6 +1,10 @@
-import test_tabs { BrowserTab, css, wait }
+import json
+import test_tabs { BoundingBox, BrowserTab, css, wait }
 import ../fruit/melon { Melon }
-import ../helpers { click_point, click_slice, open_ripe, open_saved, readings }
+import ../helpers { click_point, click_slice, color_seen, open_ripe, open_saved, readings }
+import ../knife { Knife }
+import ../paint/outside { camera_for }
+import ../plots { Plot, Plots }
 
 with test_tabs
 
@@ -83,4 +87,72 @@ test "a pin that's off the trail is clear up to 30 mm away, and gone at 40" {
     tab.type("Push", push)
     expect tab.attribute(css(".far-pin"), "opacity") == opacity
   }
+}
+
+// Whether a box on the screen keeps out of the circle that fits in `ring`, give or take its line.
+fn is_outside(mark: BoundingBox, ring: BoundingBox) -> Bool {
+  (x, y) = (ring.x + ring.width / 2.0, ring.y + ring.height / 2.0)
+  nearest = Vector(x.clamp(mark.x, mark.x + mark.width), y.clamp(mark.y, mark.y + mark.height), 0.0)
+  nearest.distance(Vector(x, y, 0.0)) > 0.42 * ring.width
+}
+
+test "when the hunt ends, the marks leave the grub in plain view, and its pin is on the den's rim" {
+  set_time_limit(3m)
+  tab = open_saved(none)
+  if each(false, true) { tab.resize(390, 800) }
+  follow_hints(tab, 8)
+  tab.click("Show me the way")
+  expect tab.count(css(".den-ring")) == 0
+
+  // She may pin the middle of the den, as the hint suggests, or the grub's own body.
+  for name in each("p", "k k p").words() { tab.press(name) }
+  wait(1s)
+  expect readings(tab) == ["66 mm", "0°", "0°"]
+  den = first.beads()[first.beads().size - 1].center.point()
+  expect color_seen(tab, den.x, den.y - 4.8) == "pale"
+  expect tab.attribute(css(".board .den-ring"), "transform") == move_to(den)
+  ring = tab.bounding_box(css(".board .den-ring"))
+  pin = tab.bounding_box(css(".board .pin"))
+  expect pin.overlaps(ring) and is_outside(pin, ring)
+  expect tab.attribute(css(".pivot"), "d") == "M-14 0h-3M14 0h3M0 -14v-3M0 14v3"
+
+  // In both pictures, every other mark is clipped to a shape that has the den for a hole.
+  for (picture, plane) in [
+    (".board", Knife {}.plane()),
+    (".cutaway", camera_for(Knife {}.plane())),
+  ] {
+    clip = tab.attribute(css("{picture} clipPath path"), "d") else ""
+    hole = clip.cut_last('M').1
+        ?.replace("a", " ")
+        .words()
+        .list()
+        .filter_map(word => word.to_float())
+      else []
+    expect Vector(hole[0] + 11.0, -hole[1], hole[2])
+        .distance(Vector { ..plane.locate(den), z: 11.0 })
+      < 1e-6
+    id = tab.attribute(css("{picture} clipPath"), "id") else ""
+    expect tab.attribute(css("{picture} .marks > g"), "clip-path") == "url(#{id})"
+  }
+
+  tab.click("First cut")
+  expect tab.count(css(".den-ring")) == 0
+}
+
+test "a pin just outside the den leans clear of it, whichever side it's seen on" {
+  set_time_limit(2m)
+  path = first.beads().map(bead => bead.center.point())
+  (door, den) = (path[path.size - 5], path[path.size - 1])
+  var saved = Plots {}
+  for pivot in List.filled_by(7, i => path[path.size * (2 * i + 1) / 16]) + [den] {
+    saved.add_pin(:box, Plot {}, Knife { pivot })
+  }
+
+  // Turned upside down, the same cut has the door on the other side of the den.
+  cut = Knife.facing(door, Vector(each(-1.0, 1.0), 0.0, -1.0).across(den.minus(door).unit()).unit())
+  saved.add_pin(:box, Plot {}, each(cut, cut.angled(cut.turn + 180.0, 180.0 - cut.tilt)))
+  tab = open_saved(json.encode(saved))
+  tab.click("Go back to stretch 8")
+  head = tab.bounding_boxes(css(".board .pin circle:not(.shine)")).last() else panic("no pin")
+  expect is_outside(head, tab.bounding_box(css(".board .den-ring")))
 }
