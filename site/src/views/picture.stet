@@ -30,8 +30,7 @@ pub view Picture(scene: Scene, recipe: Recipe, knife: Knife, label: Str) {
 
     await sleep(150ms)
     side = @wanted_side else return
-    bytes = await draw_in_worker(scene, recipe, knife, side) else return
-    show(scene, bytes, side)
+    show(scene, await draw_in_worker(scene, recipe, knife, side), side)
   }
 
   fn watch_size(canvas: HTMLCanvasElement) {
@@ -55,8 +54,10 @@ pub view Picture(scene: Scene, recipe: Recipe, knife: Knife, label: Str) {
   ></canvas>
 }
 
-fn draw_in_worker(scene: Scene, recipe: Recipe, knife: Knife, side: Side) -> List<u8>? {
+// A worker can't start while the network is down, and then the page draws the picture itself.
+fn draw_in_worker(scene: Scene, recipe: Recipe, knife: Knife, side: Side) -> List<u8> {
   await worker.run(() => engine.draw(scene, engine.model_of(recipe), knife, side))
+    else engine.draw(scene, engine.model_of(recipe), knife, side)
 }
 
 fn canvas_of(scene: Scene) -> HTMLCanvasElement? {
