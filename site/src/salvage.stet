@@ -58,7 +58,7 @@ fn read_entry(text: Str) -> Entry {
 
 // A stray brace can end an entry before its pins, and it would then pass for one that has none.
 fn is_closed_early(entry: Member) -> Bool {
-  next_name = entry.rest.cut(':').0
+  next_name = entry.rest.cut(':').0.cut('{').0
   not entry.value.contains("pinned")
     and (next_name.contains("number") or next_name.contains("pinned"))
 }

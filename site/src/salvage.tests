@@ -70,3 +70,7 @@ test "a character that's added, changed or dropped anywhere in one entry costs n
     }
   }
 }
+
+test "an entry with no list of pins is kept when the next one has lost its colon" {
+  expect salvage(`{"by_mold":{"box":{"number":2},"star"{"number":3}}}`).plot(:box).number == 2
+}
