@@ -65,17 +65,21 @@ The proofs are about spots on a grid of hundredths of a millimeter, and about ca
 - Only tested: that the page passes on what she saw, and asks before it replaces a melon that has pins.
 - Only tested: that every melon's seeds and tunnel match a recorded fingerprint, as do the finds at a lattice of points in each mold's first melon. That runs as native code, and in Node as JavaScript, which grows the pins' melon, and as Wasm, which grows the picture's. Three melons are compared on the page too. A pin's place is saved exactly, and a save from the first version still loads.
 
-**A picture at rest is sharp, and shows the cut that the knife is in.** This is only tested. A picture is rough only while the fruit swells or the cut changes, so a pin or a move of the crosshair leaves it alone. It sharpens again when the window is resized or zoomed, up to 1,600 pixels across.
+**Damage to one mold's entry costs no other mold, and no mold is lost without a word.**
+- Proved, once each entry has been sorted as readable, damaged or absent: a readable one is kept exactly, any other mold starts at no. 1 with no pins, and the lost molds are just the damaged ones and those that were already listed. Pinning, pulling and replanting leave that list alone, and dismissing takes off only the molds that the visitor saw there.
+- Only tested: finding and sorting the entries in a damaged text, which is tried with a save cut short at every length, and with a character added, changed or dropped at every place in an entry. So are the sentence, and the copy under "plots.unread".
 
-How the fruit swells and bends, the thread between the pins, and the gestures are only tested.
+**A picture at rest is sharp, and shows the cut that the knife is in.** This is only tested. A picture is rough only while the fruit swells or the cut changes, so a pin or a move of the crosshair leaves it alone. It sharpens again when the window is resized or zoomed, up to 1,600 pixels across. A test's tab can't zoom by a pinch or lose its workers, so those two were only tried by hand.
+
+How the fruit swells and bends, the marks over the pictures, the camera outside, the keys and the gestures are only tested. Other keyboard layouts are tested as events, and not on the page.
 
 ## The code, in site/src
 
 - fruit/ grows a melon, and knows nothing of slices. Start with form.stet, which bends one round plan to fit any mold.
 - paint/ colors it, and engine.stet runs that as Wasm.
-- knife.stet, pins.stet, hints.stet and plots.stet have the other rules, and words.stet has what the page says.
+- knife.stet, pins.stet, hints.stet, plots.stet and salvage.stet have the other rules, and words.stet has what the page says.
 - state/ has the page's state, and views/ has its markup.
 
 A melon is saved as its mold and number, and a pin as its place. So a change to how melons grow would move the seeds and the tunnel away from saved pins, and fingerprints.tests fails on one.
 
-The page uses Stet's look, icons, dialog, shortcuts and extra/gestures. It leaves out extra/zoomable, since a drag and a pinch have to move the knife. It leaves out toasts, since every pin gets a remark, and those would pile up.
+The page uses Stet's look, icons, dialog, shortcuts and extra/gestures. It leaves out extra/zoomable, since a drag and a pinch have to move the knife. It leaves out toasts, since every pin gets a remark, and those would pile up, and since the news of a lost mold has to outlast a reload.
