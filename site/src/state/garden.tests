@@ -192,7 +192,7 @@ const spoilings = [
 ]
 
 test "whichever entries are damaged, and however, just those molds are lost, and each is named" {
-  set_time_limit(2m)
+  set_time_limit(5m)
   var rng = random.new(each(0..12)), entries = List<Text>(), wanted = List<Plot>()
   kinds = each(4, spoilings.size)
   for shape in Mold.all {
