@@ -36,6 +36,18 @@ Each mold has 99 melons, and the browser keeps each mold's melon and pins until 
 
 If the save is damaged, each mold whose own entry can be read keeps its melon and pins, and any other starts at no. 1. A last choice of mold that can't be read opens Box. A sentence names the molds that were lost, and stays, across reloads and tabs, until it's dismissed. If the save is no longer JSON, as when it's cut short, there's no telling which molds it had, so the sentence names all that weren't found. The damaged text is kept under "plots.unread" before anything is written over it, and any later ones under "plots.unread.2" and so on. Damage that leaves a readable save isn't noticed, such as a changed digit, a misspelled name, or null for a list.
 
+## A mold of your own
+
+The eighth mold, Mine, has the shape that you give it. "Shape my mold" opens the workbench from any mold, and the knife's keys do nothing while it's open.
+
+- Twelve handles stand like a clock's hours in the first cut, each from 80 to 120 mm out, in steps of 5. Drag one, or reach it by Tab: Up and Right move it out, and Down and Left move it in. The wall curves through them all, and between two it's never nearer or farther than they are.
+- The mold is 160 mm from front to back, with edges rounded like Box's. A twist, from -90° to 90° in steps of 15, turns the outline evenly over that depth. A positive one turns it clockwise as the knife is pushed in, and the first cut is always as drawn.
+- The flesh is red, yellow or orange. Mine starts with every handle at 100, no twist and red flesh.
+- "Cancel" or Escape changes nothing. "Grow it" chooses Mine. If a handle or the twist has changed, melon no. 1 grows in the new shape with no pins, and if there are pins to lose, it asks first. Otherwise Mine keeps its melon and pins, in the color that was chosen.
+- "New melon" keeps the shape and the color. A shape and a number are the same melon for good.
+- If a melon can't be grown by the rules, the page says so, shows no fruit for it, and changes nothing that's saved.
+- The shape and color are saved in Mine's entry, and tabs share them. A pin made in one shape never turns up in another. An entry whose shape is missing, off the limits or steps, or without twelve handles is damaged.
+
 ## The rules that it keeps
 
 The proofs are about spots on a grid of hundredths of a millimeter, and about calls that return without a panic. They stop at state/ and views/, which are only tested. There are only 693 ripe melons, so where a test covers "every melon", it grows them all.
