@@ -1,37 +1,55 @@
-// The page can grow only 693 melons, so a rule that holds in each of them always holds. Growing
-// takes most of the time, and so one test does it for all of these rules.
+// The first seven molds have only 693 melons, so a rule that holds in each of them always holds
+// there. Mine's can only be sampled. Growing takes most of the time, and so each melon is grown
+// once for all of these rules.
+import random
 import ./fruit/ball { Ball, Spot }
 import ./fruit/finder { Finder }
 import ./fruit/form { Form }
 import ./fruit/melon { Contact, Melon, last_number }
 import ./fruit/mold { Mold }
 import ./fruit/plan { in_lobe, layer_at }
+import ./fruit/samples { hard_shapes, random_shape }
 import ./fruit/vector { Vector }
 import ./hints
 import ./knife { Knife }
 import ./paint/inside { color_at }
 import ./pins { Find, aim, find_at }
 
-test "every melon that the page can grow has all its seeds, and a tunnel that can be followed" {
+test "every melon of each mold as it comes has all its seeds, and a tunnel that can be followed" {
   set_time_limit(10m)
   shape = each(Mold.all)
+  for number in 1..=last_number { check_rules(Melon.ripe(shape, number), number) }
+}
+
+test "so does Mine, in the shapes that are hardest to grow" {
+  set_time_limit(5m)
+  shape = each(hard_shapes)
+  for number in 1..=last_number by 7 { check_rules(Melon.ripe(:mine, number, shape), number) }
+}
+
+test "so does Mine, in shapes that are drawn at random" {
+  set_time_limit(5m)
+  var rng = random.new(1)
   for number in 1..=last_number {
-    grown = Melon.ripe(shape, number)
-    expect grown.seeds.all.size == 105 and 144 < grown.beads().size <= 201
-    expect (number, met_on_a_walk(grown)) == (number, ["air", "tunnel", "den"])
-    expect (number, stray_beads(grown)) == (number, [])
-    expect (number, runs_into_itself(grown.beads())) == (number, false)
-    expect (number, pinned_by_hints(grown)) == (number, whole_trail)
-
-    // The first cut shows the tunnel's mouth, and never the den.
-    path = grown.beads().map(bead => bead.center.point())
-    expect path[1].z.abs() < 2.0 and path[path.size - 1].z.abs() > 11.0
-
-    // A click on the ring that marks the mouth pins the first stretch, and the grub is at home.
-    expect (number, find_at(grown, Vector { ..path[2], z: 0.0 })) == (number, some(:stretch(0)))
-    belly = color_at(grown, Spot.near(path[path.size - 1].plus(Vector { y: -4.8 })))
-    expect (number, belly.red > 200.0 and belly.green > 170.0) == (number, true)
+    check_rules(Melon.ripe(:mine, number, shape: random_shape(edit rng)), number)
   }
+}
+
+fn check_rules(grown: Melon, number: Int) {
+  expect grown.seeds.all.size == 105 and 144 < grown.beads().size <= 201
+  expect (number, met_on_a_walk(grown)) == (number, ["air", "tunnel", "den"])
+  expect (number, stray_beads(grown)) == (number, [])
+  expect (number, runs_into_itself(grown.beads())) == (number, false)
+  expect (number, pinned_by_hints(grown)) == (number, whole_trail)
+
+  // The first cut shows the tunnel's mouth, and never the den.
+  path = grown.beads().map(bead => bead.center.point())
+  expect path[1].z.abs() < 2.0 and path[path.size - 1].z.abs() > 11.0
+
+  // A click on the ring that marks the mouth pins the first stretch, and the grub is at home.
+  expect (number, find_at(grown, Vector { ..path[2], z: 0.0 })) == (number, some(:stretch(0)))
+  belly = color_at(grown, Spot.near(path[path.size - 1].plus(Vector { y: -4.8 })))
+  expect (number, belly.red > 200.0 and belly.green > 170.0) == (number, true)
 }
 
 const whole_trail = List.filled_by(8, i => Find.stretch(i)) + [Find.grub]

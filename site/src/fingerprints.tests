@@ -1,14 +1,17 @@
-// A save holds a melon's mold and number, and the places of its pins. So those have to mean the
-// same for good. If a test here fails, the change would move things out from under saved pins.
+// A save holds a melon's mold, shape and number, and the places of its pins. So those have to mean
+// the same for good. If a test here fails, the change would move things out from under saved pins.
 import codec
+import random
 import sha256 { sha256 }
 import ./fruit/melon { Melon, last_number }
 import ./fruit/mold { Mold }
+import ./fruit/samples { hard_shapes, random_shape }
 import ./fruit/vector { Vector }
 import ./pins { Find, find_at }
 
 // This has a heading, and then a row for each number and a column for each mold.
 const recorded: Str = embed "fingerprints.txt"
+const recorded_shapes: Str = embed "shape_fingerprints.txt"
 
 fn digest(bytes: [u8]) -> Text { codec.hex(sha256(bytes)[..4]) }
 
@@ -38,6 +41,23 @@ test "every mold and number grows the seeds and the tunnel that it always has" {
   for number in 1..=last_number {
     expect (number, fingerprint(Melon.ripe(shape, number))) == (number, rows[number][column])
   }
+}
+
+// Mine's column is for its starting shape. These stand for the others.
+fn fingerprints_of_shapes() -> List<Text> {
+  var rng = random.new(1)
+  shapes = hard_shapes + List.filled_by(54, _ => random_shape(edit rng))
+  var prints = List<Text>()
+  for i, shape in shapes {
+    prints.push(fingerprint(Melon.ripe(:mine, 1 + i * 7 % 99, shape)))
+  }
+
+  prints
+}
+
+test "a shape and a number grow the seeds and the tunnel that they always have" {
+  set_time_limit(3m)
+  expect fingerprints_of_shapes() == recorded_shapes.words().list().map(print => Text(print))
 }
 
 fn code_of(find: Find?) -> Int {
@@ -78,6 +98,7 @@ table recorded_finds(shape: Mold) -> Str {
   :twist    => "0747e49a"
   :crescent => "2556b70c"
   :globe    => "31fb416a"
+  :mine     => "499f61ec"
 }
 
 test "a pin finds what a pin in that place always has" {

@@ -8,7 +8,7 @@ fn kept_and_lost(save: Str) -> (Text, Text) {
   (mended.by_mold.keys().join(" "), mended.lost.map(mold => mold.name).join(" "))
 }
 
-const every_mold = "box heart star pyramid twist crescent globe"
+const every_mold = "box heart star pyramid twist crescent globe mine"
 
 test kept_and_lost {
   `{"by_mold":{"star":null,"box":SOUND,"globe":{"number":0}}}` => ("box", "star globe")
@@ -16,7 +16,7 @@ test kept_and_lost {
   `{"last_chosen":7,"by_mold":{"banana":7,"box":SOUND}}` => ("box", "")
   `{"last_chosen":"banana"}` => ("", "")
   `{"by_mold":{"box":SOUND,"star":7},"lost":["heart","banana"]}` => ("box", "heart star")
-  `{"last_chosen":"box", "by_mold": {"box" : SOUND, "sta` => ("box", "heart star pyramid twist crescent globe")
+  `{"last_chosen":"box", "by_mold": {"box" : SOUND, "sta` => ("box", "heart star pyramid twist crescent globe mine")
   `{"by_mold":{"bo`          => ("", every_mold)
   `{"by_mold":7}`            => ("", every_mold)
   "[]"                       => ("", every_mold)

@@ -25,6 +25,8 @@ pub fn Block.around(ball: Ball) -> Block {
 
 pub fn Block.middle(self) -> Spot { Spot { x: @x.middle(), y: @y.middle(), z: @z.middle() } }
 
+pub fn Block.width(self) -> Int { max(@x.width(), max(@y.width(), @z.width())) }
+
 pub fn Block.misses(self, ball: Ball) -> Bool {
   claim if result {
     every spot: Spot { not (@holds(spot) and ball.holds(spot)) }

@@ -1,11 +1,14 @@
 // How the grub chooses its way. It bores in through the rind, and then eats along one random arc
 // after another, backing up when it's cornered.
+//
+// Mine has to grow quickly in any shape, however cramped, so there the grub turns more sharply and
+// feels its way more cheaply. Doing that in the other molds would change their melons.
 import math { tau }
 import random { Rng }
 import ./ball { Ball }
 import ./form { Form }
-import ./plan { avoids_chambers, is_under_rind }
-import ./room { fits }
+import ./plan { avoids_chambers, is_under_rind, leeway }
+import ./room { fits, fits_easily }
 import ./tunnel { Tunnel, entry_beads }
 import ./vector { Vector }
 
@@ -73,7 +76,8 @@ fn Dig.bore_in(edit self, edit rng: Rng) -> Bool {
 
 fn Dig.try_arc(edit self, edit rng: Rng) {
   start = @bites.size
-  curve = random_direction(edit rng).times(0.05 + 0.11 * rng.float())
+  agility = if @form.mold == :mine { 0.2 } else { 0.11 }
+  curve = random_direction(edit rng).times(0.05 + agility * rng.float())
   for _ in 0..arc_beads {
     if not @bite(curve, bead_radius, bead_spacing) { return @bites.truncate(start) }
   }
@@ -116,8 +120,21 @@ fn Dig.has_room(self, next: Ball) -> Bool {
   earlier = @bites[..max(0, @bites.size - arc_beads)]
   @pockets.all(pocket => next.is_apart(pocket))
     and earlier.all(bite => with_wall.is_apart(bite.ball))
-    and avoids_chambers(@form, next)
-    and (@bites.size < entry_beads or is_under_rind(@form, next))
+    and @keeps_to_flesh(next)
+}
+
+fn Dig.keeps_to_flesh(self, next: Ball) -> Bool {
+  is_entering = @bites.size < entry_beads
+  if @form.mold != :mine {
+    return avoids_chambers(@form, next) and (is_entering or is_under_rind(@form, next))
+  }
+
+  (to_chamber, to_rind) = leeway(@form, next.center.point())
+  room = if is_entering { to_chamber } else { min(to_chamber, to_rind) }
+  if room <= next.radius_mm() + 1.0 { return false }
+
+  // Trimming is slow, so a den has to fit as it is.
+  next.radius_mm() < den_radius or fits_easily(@form, next)
 }
 
 fn random_direction(edit rng: Rng) -> Vector {

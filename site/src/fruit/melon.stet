@@ -8,9 +8,11 @@ import ./mold { Mold }
 import ./plan { layer_at }
 import ./room { layer_of, rooms_are_clear }
 import ./seeds { Seeds, no_spot_is_in_two_seeds }
+import ./shape { Shape, starting_shape }
 import ./tunnel { Tunnel, goes_through_flesh, mouth_beads, never_cuts_a_seed }
 
-// A mold and a number always give the same melon. There are few enough for a test to grow them all.
+// A mold, its shape and a number always give the same melon. A test grows them all, but for Mine's
+// other shapes.
 pub const last_number = 99
 pub type Number = Int where 1 <= it <= last_number
 
@@ -27,11 +29,14 @@ pub data Recipe { form: Form, number: Number }
 
 // The grub doesn't come until the fruit is ripe.
 pub fn Recipe.grow(self) -> Melon {
-  claim result.form.mold == @form.mold
+  claim result.form.mold == @form.mold and result.form.shape == @form.shape
   claim result.beads().is_empty() == (@form.ripeness < 1.0)
-  claim if @form.ripeness >= 1.0 { identical(result, Melon.ripe(@form.mold, @number)) }
+  claim if @form.ripeness >= 1.0 {
+    identical(result, Melon.ripe(@form.mold, @number, shape: @form.shape))
+  }
 
-  if @form.ripeness < 1.0 { Melon.unripe(@form, @number) } else { Melon.ripe(@form.mold, @number) }
+  if @form.ripeness < 1.0 { return Melon.unripe(@form, @number) }
+  Melon.ripe(@form.mold, @number, shape: @form.shape)
 }
 
 fn Melon.unripe(form: Form, number: Number) -> Melon {
@@ -39,12 +44,12 @@ fn Melon.unripe(form: Form, number: Number) -> Melon {
   Melon { form, seeds: Seeds.sown(form, edit rng), tunnel: none }
 }
 
-pub fn Melon.ripe(mold: Mold, number: Number) -> Melon {
+pub fn Melon.ripe(mold: Mold, number: Number, shape: Shape = starting_shape) -> Melon {
   claim result.tunnel is some(dug) and result.beads() == dug.beads
-  claim identical(result.form, Form { mold })
+  claim identical(result.form, Form { mold, shape })
 
   var rng = random.new(number)
-  form = Form { mold }
+  form = Form { mold, shape }
   seeds = Seeds.sown(form, edit rng)
   tunnel = dig(form, seeds.pockets, edit rng) else panic("the grub found no way in")
   Melon { form, seeds, tunnel }

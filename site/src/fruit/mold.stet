@@ -1,5 +1,6 @@
 // The molds. Each is a straight shape whose whole wall can be seen from its middle, and which may
-// then be twisted or curved.
+// then be twisted or curved. Only Mine goes by the `shape` that's passed in.
+import ./shape { Shape, half_depth, hour_of }
 import ./vector { Vector }
 
 // Every mold fits in a ball of this radius.
@@ -13,11 +14,12 @@ pub table Mold | label: Str {
   twist        | "Twist"
   crescent     | "Crescent"
   globe        | "Globe"
+  mine         | "Mine"
 }
 
 // How far out a point of the straight shape is: 0 in the middle, and 1 at the wall. Twice as far
 // in the same direction always gives twice as much.
-pub fn Mold.gauge(self, point: Vector) -> F64 {
+pub fn Mold.gauge(self, shape: Shape, point: Vector) -> F64 {
   Vector { x, y, z } = point
   match self {
     :box => eighth_root(eighth(x) + eighth(y) + eighth(z)) / 89.0
@@ -27,15 +29,16 @@ pub fn Mold.gauge(self, point: Vector) -> F64 {
     :twist => eighth_root(eighth(x / 79.0) + eighth(y / 104.0) + eighth(z / 79.0))
     :crescent => Vector(x / 116.0, y / 64.0, z / 98.0).length()
     :globe => point.length() / 112.0
+    :mine => soft_max((x * x + y * y).sqrt() / shape.radius(hour_of(point)), z / half_depth)
   }
 }
 
 // Carries a point of the straight shape to its place in the real mold.
-pub fn Mold.bend(self, point: Vector) -> Vector { @bend_by(point, 1.0) }
+pub fn Mold.bend(self, shape: Shape, point: Vector) -> Vector { @bend_by(shape, point, 1.0) }
 
-pub fn Mold.straighten(self, point: Vector) -> Vector { @bend_by(point, -1.0) }
+pub fn Mold.straighten(self, shape: Shape, point: Vector) -> Vector { @bend_by(shape, point, -1.0) }
 
-fn Mold.bend_by(self, point: Vector, amount: F64) -> Vector {
+fn Mold.bend_by(self, shape: Shape, point: Vector, amount: F64) -> Vector {
   Vector { x, y, z } = point
   match self {
     :twist => {
@@ -44,6 +47,7 @@ fn Mold.bend_by(self, point: Vector, amount: F64) -> Vector {
       Vector(x * cos - z * sin, y, x * sin + z * cos)
     }
     :crescent => Vector(x, y + amount * (x * x / 150.0 - 42.0), z)
+    :mine => shape.twisted(point, amount)
     else => point
   }
 }

@@ -67,6 +67,23 @@ pub fn is_under_rind(form: Form, ball: Ball) -> Bool {
   probes.all(direction => probe(form, ball, direction).length() < rind_level)
 }
 
+// About how many millimeters a point is from a chamber, and from the rind, going by how fast each
+// comes nearer there. That steers nearly as well as probes do, for a tenth of the work.
+pub fn leeway(form: Form, point: Vector) -> (F64, F64) {
+  places = [Vector {}, Vector { x: 1.0 }, Vector { y: 1.0 }, Vector { z: 1.0 }].map(
+    step => form.to_plan(point.plus(step))
+  )
+  (
+    steps_to_zero(places.map(place => in_lobe(place).chamber_gap())),
+    steps_to_zero(places.map(place => rind_level - place.length())),
+  )
+}
+
+// `gaps` has a gap at a point, and then at a step from there along each axis.
+fn steps_to_zero(gaps: [F64]) -> F64 {
+  gaps[0] / max(Vector(gaps[1] - gaps[0], gaps[2] - gaps[0], gaps[3] - gaps[0]).length(), 1e-9)
+}
+
 // The place in the plan of a point that's a millimeter beyond the ball.
 fn probe(form: Form, ball: Ball, direction: Vector) -> Vector {
   form.to_plan(ball.center.point().plus(direction.times(ball.radius_mm() + 1.0)))
@@ -89,3 +106,8 @@ expect is_under_rind(Form { mold: :box }, Ball.around(Vector(0.0, 70.0, 0.0), 5.
 expect not is_under_rind(Form { mold: :box }, Ball.around(Vector(0.0, 75.0, 0.0), 5.0))
 expect avoids_chambers(Form { mold: :box }, Ball.around(Vector(0.0, -46.0, 0.0), 5.0))
 expect not avoids_chambers(Form { mold: :box }, Ball.around(Vector(0.0, -42.0, 0.0), 5.0))
+
+test "in the globe, the rind begins 98.5 mm from the middle, and a chamber ends at 48.1" {
+  (to_chamber, to_rind) = leeway(Form { mold: :globe }, Vector { y: -60.0 })
+  expect (to_chamber - 11.9).abs() < 0.1 and (to_rind - 38.5).abs() < 0.1
+}

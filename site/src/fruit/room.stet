@@ -57,11 +57,20 @@ pub fn fits(form: Form, zone: Zone, ball: Ball) -> Bool {
 
   // Most balls are far from any wall.
   room = room_around(form, zone, ball.center) else return false
-  room.radius >= ball.radius or part_fits(form, zone, ball, Block.around(ball))
+  room.radius >= ball.radius or part_fits(form, zone, ball, Block.around(ball), 0)
 }
 
-// Checks the part of the ball that's in the block.
-fn part_fits(form: Form, zone: Zone, ball: Ball, block: Block) -> Bool {
+// A ball that barely fits takes a long time to check. This says no to those, and so is always
+// quick.
+pub fn fits_easily(form: Form, ball: Ball) -> Bool {
+  claim if result and rooms_are_clear(form) { is_all_in(form, :under_rind, ball) }
+
+  part_fits(form, :under_rind, ball, Block.around(ball), 30)
+}
+
+// Checks the part of the ball that's in the block, and gives up on one that's narrower than
+// `finest`.
+fn part_fits(form: Form, zone: Zone, ball: Ball, block: Block, finest: Int) -> Bool {
   claim if result and rooms_are_clear(form) {
     every spot: Spot {
       if ball.holds(spot) and block.holds(spot) { allows(zone, layer_of(form, spot)) }
@@ -75,7 +84,9 @@ fn part_fits(form: Form, zone: Zone, ball: Ball, block: Block) -> Bool {
     none => if ball.holds(middle) { return false }
   }
 
+  if block.width() < finest { return false }
+
   // A block of one spot never gets this far.
   (first, second) = block.halves()
-  part_fits(form, zone, ball, first) and part_fits(form, zone, ball, second)
+  part_fits(form, zone, ball, first, finest) and part_fits(form, zone, ball, second, finest)
 }

@@ -1,10 +1,10 @@
 import random
-import ./mold { Mold }
 import ./plan { is_under_rind }
+import ./samples { forms }
 import ./vector { Vector }
 
 test "the room round a spot is clear right out to its wall" {
-  (form, zone) = (Form { mold: each(Mold.all) }, each(Zone.all))
+  (form, zone) = (each(forms), each(Zone.all))
   var rng = random.new(1)
   ways = List.filled_by(1500, _ => Vector(rng.normal(), rng.normal(), rng.normal()).unit())
   for way in ways {
@@ -29,6 +29,12 @@ test zones_that_fit {
   84.1  => [:open_to_air]
   -43.4 => [:under_rind, :under_skin, :open_to_air]
   -43.2 => []
+}
+
+test "a ball fits easily with a millimeter to spare, but not with a fiftieth" {
+  (y, is_easy) = each((72.2, true), (73.3, false), (73.4, false))
+  expect fits_easily(Form { mold: :box }, Ball.around(Vector { y }, 5.0)) == is_easy
+  expect zones_that_fit(y).has(:under_rind) == (y < 73.4)
 }
 
 test "a ball doesn't fit if the rind bulges into it between the probes" {

@@ -3,11 +3,14 @@
 import random { Rng }
 import ./ball { Ball, Spot, apart_balls_share_nothing }
 import ./form { Form }
+import ./plan { is_under_rind }
+import ./room { fits_easily }
 import ./vector { Vector }
 
 pub const row_count = 15
 const seeds_each_way = 3
 const largest_pocket = 8.5
+const shrinking_step = 25  // This is in hundredths of a millimeter.
 
 // The five rows of a lobe, as degrees from its middle and a distance from the axis in the plan.
 const lobe_rows = [(-43.0, 0.44), (-25.0, 0.62), (0.0, 0.67), (25.0, 0.62), (43.0, 0.44)]
@@ -45,10 +48,22 @@ pub fn Seeds.sown(form: Form, edit rng: Rng) -> Seeds {
       if other_id != id { radius = min(radius, 0.45 * center.distance(other)) }
     }
 
-    seeds.add_if_room(seed, Ball.around(center, radius))
+    pocket = Ball.around(center, radius)
+    seeds.add_if_room(seed, if form.mold == :mine { shrunk_to_fit(form, pocket) } else { pocket })
   }
 
   seeds
+}
+
+// Where Mine's wall is steep, its rind comes close to a row. Only probes work on a swelling fruit.
+fn shrunk_to_fit(form: Form, take pocket: Ball) -> Ball {
+  while pocket.radius > shrinking_step {
+    if is_under_rind(form, pocket) and (form.ripeness < 1.0 or fits_easily(form, pocket)) { break }
+
+    pocket.radius -= shrinking_step
+  }
+
+  pocket
 }
 
 fn Seeds.add_if_room(edit self, seed: Seed, pocket: Ball) {

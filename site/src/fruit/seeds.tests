@@ -2,6 +2,7 @@ import ./melon { last_number }
 import ./mold { Mold }
 import ./plan
 import ./room { fits, layer_of }
+import ./samples { random_shape }
 
 fn sown_in(mold: Mold, number: Int) -> Seeds {
   var rng = random.new(number)
@@ -108,6 +109,20 @@ test "the seeds stay in the flesh while the fruit swells" {
       for _ in 0..10 {
         expect layer_of(form, spot_on_coat(seeds, id, edit rng)) == :flesh
       }
+    }
+  }
+}
+
+test "in any shape of Mine, swelling or ripe, all 105 seeds are in the flesh and easy to see" {
+  set_time_limit(3m)
+  var rng = random.new(each(0..40))
+  form = Form { mold: :mine, shape: random_shape(edit rng), ripeness: each(rng.float(), 1.0) }
+  seeds = Seeds.sown(form, edit rng)
+  expect seeds.all.size == 105
+  for id, pocket in seeds.pockets {
+    expect form.ripeness < 1.0 or pocket.radius_mm() > 4.0
+    for _ in 0..20 {
+      expect layer_of(form, spot_on_coat(seeds, id, edit rng)) == :flesh
     }
   }
 }

@@ -28,9 +28,10 @@ pub fn spoke(hour: F64) -> Vector {
 
 pub fn hour_of(point: Vector) -> F64 { point.x.atan2(point.y) * F64(hours) / tau }
 
-// How far the wall is from the middle. From one handle to the next it's a cubic curve.
+// How far the wall is from the middle, at an hour from -12 to 12. From one handle to the next it's
+// a cubic curve.
 pub fn Shape.radius(self, hour: F64) -> F64 {
-  whole = hour.floor().to_int_clamped()
+  whole = hour.floor().to_int_clamped(-hours, hours)
   (from, to, share) = (@handle(whole), @handle(whole + 1), hour - hour.floor())
   (rise, rest) = (to - from, 1.0 - share)
   (start, end) = (slope(from - @handle(whole - 1), rise), slope(rise, @handle(whole + 2) - to))

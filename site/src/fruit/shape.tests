@@ -49,3 +49,6 @@ test "a handle and a twist keep to their limits and steps" {
   expect List.filled_by(600, i => i - 300).filter(degrees => Twist.of(degrees) is not none)
     == [-90, -75, -60, -45, -30, -15, 0, 15, 30, 45, 60, 75, 90]
 }
+
+// A line of sight meets a blade that's edge on at no point, and so at no hour.
+expect starting_shape.radius(F64(-1).sqrt()).is_nan()

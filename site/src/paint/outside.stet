@@ -53,7 +53,7 @@ fn color_along(ray: Ray, melon: Melon, plane: Plane) -> Color {
   if melon.form.level(on_blade) <= 1.0 { return color_at(melon, Spot.near(on_blade)) }
 
   blade = blade_color(on_blade)
-  wall = Form { mold: melon.form.mold }
+  wall = Form { ..melon.form, ripeness: 1.0 }
   to_wall = ray.first_hit(wall, -far, far) else return blade
   glass = glass_color(ray.camera.locate(normal_at(wall, ray.at(to_wall))))
   to_fruit = ray.first_hit(melon.form, max(to_wall, to_blade), far) else return glass.over(blade)

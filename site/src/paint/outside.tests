@@ -1,5 +1,5 @@
 import random
-import ../fruit/mold { Mold }
+import ../fruit/samples { forms }
 
 fn seen_at(point: Vector, melon: Melon, knife: Knife) -> Color {
   camera = camera_for(knife.plane())
@@ -19,7 +19,8 @@ test "the cut face goes right out to the skin" {
 }
 
 test "in every mold, and at any angle, all of the cut face has the slice's colors" {
-  grown = Melon.ripe(each(Mold.all), 1)
+  form = each(forms)
+  grown = Melon.ripe(form.mold, 1, shape: form.shape)
   var rng = random.new(1)
   for level in [0.3, 0.6, 0.9, 0.99, 0.999] {
     for _ in 0..400 {
@@ -42,7 +43,8 @@ test "the camera is always in front of the cut, and never sees less of it than i
 }
 
 test "at any angle, all that's solid beside the cut face is skin, or the hole in it" {
-  grown = Melon.ripe(each(Mold.all), 1)
+  form = each(forms)
+  grown = Melon.ripe(form.mold, 1, shape: form.shape)
   var rng = random.new(1)
   for _ in 0..2000 {
     // The first of these is edge on.
