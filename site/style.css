@@ -56,8 +56,8 @@ main > header .loss p { color: var(--cream) }
 .molds polygon { fill: transparent; stroke: var(--sage); stroke-width: 14; stroke-linejoin: round; transition: fill 0.3s }
 .molds button[aria-pressed="true"] { border-color: var(--rind) }
 .molds [aria-pressed="true"] polygon { fill: var(--melon); stroke: var(--rind); stroke-width: 22 }
-.molds .replant { white-space: nowrap }
-.molds .replant svg { padding: 0.2rem; color: var(--rind) }
+.molds .chore { grid-column: span 2; display: flex; gap: 0.35rem; min-height: 2.1rem; padding: 0; font-size: 0.8rem; white-space: nowrap }
+.molds .chore svg { width: 1.1rem; height: 1.1rem; color: var(--rind) }
 
 /* The board */
 
@@ -153,7 +153,7 @@ main > header .loss p { color: var(--cream) }
 @media (width < 62rem) {
   main { grid-template: "header header" auto "stage knife" auto "finds knife" 1fr / minmax(0, 1fr) 15rem }
   h1 em { display: inline; font-size: 1.6rem }
-  .molds { grid-template-columns: repeat(8, 1fr) }
+  .molds { grid-template-columns: repeat(12, 1fr) }
   .molds svg { width: 1.5rem; height: 1.5rem }
   .marks text { font-size: 10px }
 }

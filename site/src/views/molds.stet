@@ -13,7 +13,7 @@ pub view Molds() {
         {shape.label}
       </button>
     }
-    <button class="replant" on.click={await replant()}>
+    <button class="chore" on.click={await replant()}>
       <Icon name={icons.sprout}/>"New melon"
     </button>
   </div>
