@@ -17,7 +17,7 @@ import ./views/sliders { Sliders }
 const config = site.Config { base: "./", wasm: ["site/src/engine"] }
 
 view Page() {
-  live melon = plain_flesh_color(garden.chosen).channels()
+  live melon = plain_flesh_color(garden.flesh).channels()
 
   <main
     class="dark"

@@ -1,5 +1,6 @@
 // The heavy work, which runs as Wasm.
 import ./fruit/melon { Melon, Recipe }
+import ./fruit/mold { Flesh }
 import ./knife { Knife }
 import ./paint/inside { color_at }
 import ./paint/outside
@@ -22,21 +23,22 @@ export fn model_of(recipe: Recipe) -> Model {
 }
 
 // Gives four bytes for each pixel, as a canvas takes them.
-export fn draw(scene: Scene, model: Model, knife: Knife, side: Side) -> List<u8> {
+export fn draw(scene: Scene, model: Model, flesh: Flesh, knife: Knife, side: Side) -> List<u8> {
   claim result.size == 4 * side * side
   claim if scene == :slice {
     every i in 0..side * side {
-      result.le32(4 * i) == color_at(model.melon, spot_under(knife.plane(), side, i)).pixel()
+      result.le32(4 * i) == color_at(model.melon, flesh, spot_under(knife.plane(), side, i)).pixel()
     }
   }
 
-  claim if scene == :outside and outside.picture(model.melon, knife.plane(), side) returns seen {
+  claim if scene == :outside
+      and outside.picture(model.melon, flesh, knife.plane(), side) returns seen {
     every i in 0..side * side { result.le32(4 * i) == seen[i] }
   }
 
   pixels = match scene {
-    :slice => slice.picture(model.melon, knife.plane(), side)
-    :outside => outside.picture(model.melon, knife.plane(), side)
+    :slice => slice.picture(model.melon, flesh, knife.plane(), side)
+    :outside => outside.picture(model.melon, flesh, knife.plane(), side)
   }
 
   to_bytes(pixels)

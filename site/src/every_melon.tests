@@ -48,7 +48,7 @@ fn check_rules(grown: Melon, number: Int) {
 
   // A click on the ring that marks the mouth pins the first stretch, and the grub is at home.
   expect (number, find_at(grown, Vector { ..path[2], z: 0.0 })) == (number, some(:stretch(0)))
-  belly = color_at(grown, Spot.near(path[path.size - 1].plus(Vector { y: -4.8 })))
+  belly = color_at(grown, :red, Spot.near(path[path.size - 1].plus(Vector { y: -4.8 })))
   expect (number, belly.red > 200.0 and belly.green > 170.0) == (number, true)
 }
 

@@ -17,6 +17,19 @@ pub table Mold | label: Str {
   mine         | "Mine"
 }
 
+pub table Flesh | label: Str {
+  red           | "Red"
+  yellow        | "Yellow"
+  orange        | "Orange"
+}
+
+// Mine's is only red until the visitor chooses another.
+pub table Mold.flesh(self) -> Flesh {
+  :star or :crescent => :yellow
+  :pyramid           => :orange
+  else               => :red
+}
+
 // How far out a point of the straight shape is: 0 in the middle, and 1 at the wall. Twice as far
 // in the same direction always gives twice as much.
 pub fn Mold.gauge(self, shape: Shape, point: Vector) -> F64 {

@@ -1,6 +1,6 @@
 // The colors of the fruit itself. Its veins, fibers and stripes are drawn in the plan, so they
 // bend with the mold. Its grain is drawn in real space, since cells are the same size everywhere.
-import ../fruit/mold { Mold }
+import ../fruit/mold { Flesh }
 import ../fruit/plan { LobePlace, in_lobe, rind_level }
 import ../fruit/vector { Vector }
 import ./color { Color, hex, noise, ramp }
@@ -30,17 +30,19 @@ const orange = Variety {
 
 const pith = hex(0xf4f3cf)
 
-table variety(mold: Mold) -> Variety {
-  :star or :crescent => yellow
-  :pyramid           => orange
-  else               => red
+table variety(flesh: Flesh) -> Variety {
+  :red    => red
+  :yellow => yellow
+  :orange => orange
 }
 
 // The flesh without its grain, for the parts of the page that take the melon's color.
-pub fn plain_flesh_color(mold: Mold) -> Color { variety(mold).deep.mix(variety(mold).bright, 0.7) }
+pub fn plain_flesh_color(flesh: Flesh) -> Color {
+  variety(flesh).deep.mix(variety(flesh).bright, 0.7)
+}
 
-pub fn flesh_color(mold: Mold, place: Vector, point: Vector) -> Color {
-  colors = variety(mold)
+pub fn flesh_color(flesh: Flesh, place: Vector, point: Vector) -> Color {
+  colors = variety(flesh)
   level = place.length()
   grain = noise(point, 0.85)
   fibers = noise(place, 24.0 / (level + 0.12))
@@ -60,10 +62,10 @@ fn veins(place: LobePlace) -> F64 {
 }
 
 // The flesh is darker where it's wet, round a seed.
-pub fn juice_color(mold: Mold) -> Color { variety(mold).hollow }
+pub fn juice_color(flesh: Flesh) -> Color { variety(flesh).hollow }
 
-pub fn chamber_color(mold: Mold, place: Vector, point: Vector) -> Color {
-  colors = variety(mold)
+pub fn chamber_color(flesh: Flesh, place: Vector, point: Vector) -> Color {
+  colors = variety(flesh)
   level = in_lobe(place).chamber_level()
 
   // The floor of a chamber is lighter than its roof.

@@ -2,23 +2,26 @@
 // reveals it, so even the shadows and highlights are part of the fruit.
 import ../fruit/ball { Ball, Spot }
 import ../fruit/melon { Contact, Melon }
+import ../fruit/mold { Flesh }
 import ../fruit/vector { Vector }
 import ./color { Color, clear, hex, noise, ramp }
 import ./flesh { chamber_color, flesh_color, juice_color, rind_color }
 
-pub fn color_at(melon: Melon, spot: Spot) -> Color { color_with(melon, spot, melon.contact(spot)) }
+pub fn color_at(melon: Melon, flesh: Flesh, spot: Spot) -> Color {
+  color_with(melon, flesh, spot, melon.contact(spot))
+}
 
-pub fn color_with(melon: Melon, spot: Spot, contact: Contact) -> Color {
-  (mold, point) = (melon.form.mold, spot.point())
+pub fn color_with(melon: Melon, flesh: Flesh, spot: Spot, contact: Contact) -> Color {
+  point = spot.point()
   match melon.tissue_with(spot, contact) {
     :air => clear
     :rind => rind_color(melon.form.to_plan(point), point)
-    :chamber(_) => chamber_color(mold, melon.form.to_plan(point), point)
+    :chamber(_) => chamber_color(flesh, melon.form.to_plan(point), point)
     :seed(id) => seed_color(melon.seeds.level(id, spot), offset_in(melon.seeds.pockets[id], point))
     :tunnel(_) | :den => burrow_color(melon.beads(), contact.bead else panic("no bead"), point)
     :flesh => {
       wetness = contact.pocket.map(id => wetness_near(melon, id, spot)) else 0.0
-      flesh_color(mold, melon.form.to_plan(point), point).mix(juice_color(mold), wetness)
+      flesh_color(flesh, melon.form.to_plan(point), point).mix(juice_color(flesh), wetness)
     }
   }
 }

@@ -3,7 +3,7 @@
 import ../fruit/ball { Spot }
 import ../fruit/form { Form }
 import ../fruit/melon { Melon }
-import ../fruit/mold { reach }
+import ../fruit/mold { Flesh, reach }
 import ../fruit/vector { Vector }
 import ../knife { Knife, Plane }
 import ./color { Color, clear, hex, ramp }
@@ -32,17 +32,17 @@ data Ray { camera: Plane, middle: Vector }
 
 fn Ray.at(self, distance: F64) -> Vector { @middle.minus(@camera.normal.times(distance)) }
 
-pub fn picture(melon: Melon, plane: Plane, side: Side) -> List<u32> {
+pub fn picture(melon: Melon, flesh: Flesh, plane: Plane, side: Side) -> List<u32> {
   claim result.size == side * side
 
   camera = camera_for(plane)
   List.filled_by(side * side, pixel => {
     (x, y) = position_of(pixel, side)
-    color_along(Ray { camera, middle: camera.point_at(x, y) }, melon, plane).pixel()
+    color_along(Ray { camera, middle: camera.point_at(x, y) }, melon, flesh, plane).pixel()
   })
 }
 
-fn color_along(ray: Ray, melon: Melon, plane: Plane) -> Color {
+fn color_along(ray: Ray, melon: Melon, flesh: Flesh, plane: Plane) -> Color {
   if ray.middle.length() >= reach { return clear }
   far = (reach * reach - ray.middle.dot(ray.middle)).sqrt()
 
@@ -50,7 +50,7 @@ fn color_along(ray: Ray, melon: Melon, plane: Plane) -> Color {
   facing = ray.camera.normal.dot(plane.normal) + 1e-12
   to_blade = plane.locate(ray.middle).z / facing
   on_blade = ray.at(to_blade)
-  if melon.form.level(on_blade) <= 1.0 { return color_at(melon, Spot.near(on_blade)) }
+  if melon.form.level(on_blade) <= 1.0 { return color_at(melon, flesh, Spot.near(on_blade)) }
 
   blade = blade_color(on_blade)
   wall = Form { ..melon.form, ripeness: 1.0 }

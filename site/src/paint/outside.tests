@@ -3,19 +3,24 @@ import ../fruit/samples { forms }
 
 fn seen_at(point: Vector, melon: Melon, knife: Knife) -> Color {
   camera = camera_for(knife.plane())
-  color_along(Ray { camera, middle: point.across(camera.normal) }, melon, knife.plane())
+  color_along(
+    Ray { camera, middle: point.across(camera.normal) },
+    melon,
+    melon.form.mold.flesh(),
+    knife.plane(),
+  )
 }
 
 test "the cut face has the slice's own colors" {
   grown = Melon.ripe(:box, 1)
   cut = Knife { turn: 20.0, tilt: -10.0 }.pushed_to(15.0)
   point = cut.plane().point_at(each(-60.0, 0.0, 45.0), each(-30.0, 70.0))
-  expect seen_at(point, grown, cut) == color_at(grown, Spot.near(point))
+  expect seen_at(point, grown, cut) == color_at(grown, grown.form.mold.flesh(), Spot.near(point))
 }
 
 test "the cut face goes right out to the skin" {
   (grown, edge) = (Melon.ripe(:box, 1), Vector { x: 88.8 })
-  expect seen_at(edge, grown, Knife {}) == color_at(grown, Spot.near(edge))
+  expect seen_at(edge, grown, Knife {}) == color_at(grown, grown.form.mold.flesh(), Spot.near(edge))
 }
 
 test "in every mold, and at any angle, all of the cut face has the slice's colors" {
@@ -27,7 +32,7 @@ test "in every mold, and at any angle, all of the cut face has the slice's color
       way = Vector(rng.normal(), rng.normal(), rng.normal()).unit()
       spot = Spot.near(grown.form.from_plan(way.times(level)))
       cut = Knife { pivot: spot.point(), turn: 360.0 * rng.float(), tilt: 360.0 * rng.float() }
-      expect seen_at(spot.point(), grown, cut) == color_at(grown, spot)
+      expect seen_at(spot.point(), grown, cut) == color_at(grown, grown.form.mold.flesh(), spot)
     }
   }
 }

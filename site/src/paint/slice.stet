@@ -2,7 +2,7 @@
 import ../fruit/ball { Spot }
 import ../fruit/finder { Finder }
 import ../fruit/melon { Contact, Melon }
-import ../fruit/mold { reach }
+import ../fruit/mold { Flesh, reach }
 import ../knife { Plane }
 import ./inside { color_at, color_with }
 
@@ -20,10 +20,10 @@ pub fn spot_under(plane: Plane, side: Side, pixel: Size) -> Spot {
   plane.spot_at(x, y)
 }
 
-pub fn picture(melon: Melon, plane: Plane, side: Side) -> List<u32> {
+pub fn picture(melon: Melon, flesh: Flesh, plane: Plane, side: Side) -> List<u32> {
   claim result.size == side * side
   claim every i in 0..result.size {
-    result[i] == color_at(melon, spot_under(plane, side, i)).pixel()
+    result[i] == color_at(melon, flesh, spot_under(plane, side, i)).pixel()
   }
 
   var pockets = Finder(melon.seeds.pockets), beads = Finder(melon.beads())
@@ -34,7 +34,7 @@ pub fn picture(melon: Melon, plane: Plane, side: Side) -> List<u32> {
 
     // Where the finders have been makes no difference to what they find.
     prove contact == melon.contact(spot)
-    pixels.push(color_with(melon, spot, contact).pixel())
+    pixels.push(color_with(melon, flesh, spot, contact).pixel())
   }
 
   pixels
@@ -43,6 +43,7 @@ pub fn picture(melon: Melon, plane: Plane, side: Side) -> List<u32> {
 // Any two slices agree wherever they cross, whatever sizes they're drawn at.
 pub proof fn slices_agree(
   melon: Melon,
+  flesh: Flesh,
   a: Plane,
   a_side: Side,
   i: Size,
@@ -52,7 +53,7 @@ pub proof fn slices_agree(
 ) {
   require i < a_side * a_side, j < b_side * b_side
   require spot_under(a, a_side, i) == spot_under(b, b_side, j)
-  claim if picture(melon, a, a_side) returns first {
-    if picture(melon, b, b_side) returns second { first[i] == second[j] }
+  claim if picture(melon, flesh, a, a_side) returns first {
+    if picture(melon, flesh, b, b_side) returns second { first[i] == second[j] }
   }
 }

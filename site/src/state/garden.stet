@@ -25,6 +25,7 @@ var ripeness = 0.0
 
 pub live plot = @kept.plot(@chosen)
 pub live ripe_recipe = Recipe { form: Form { mold: @chosen }, number: @plot.number }
+pub live flesh = @chosen.flesh()
 pub live fruit = @ripe_recipe.grow()
 
 // This is the melon as it looks now, which may still be swelling.

@@ -9,7 +9,13 @@ import ./picture { Picture }
 pub view Board() {
   <h2 class="specimen">"{garden.chosen.label} melon no. {garden.plot.number}"</h2>
   <Grip class="board" on.tap={hunt.pin_at(value.0, value.1)}>
-    <Picture scene={:slice} recipe={garden.recipe} knife={hand.cut} label="The slice"/>
+    <Picture
+      scene={:slice}
+      recipe={garden.recipe}
+      flesh={garden.flesh}
+      knife={hand.cut}
+      label="The slice"
+    />
     <Marks/>
   </Grip>
   <p class="remark" role="status">

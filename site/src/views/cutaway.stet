@@ -15,6 +15,7 @@ pub view Cutaway() {
     <Picture
       scene={:outside}
       recipe={garden.recipe}
+      flesh={garden.flesh}
       knife={hand.cut}
       label="The cut melon in its mold"
     />

@@ -2,23 +2,24 @@ import browser
 import worker
 import ../engine { Scene }
 import ../fruit/melon { Recipe }
+import ../fruit/mold { Flesh }
 import ../knife { Knife }
 import ../paint/slice { Side }
 
 const largest_side = 1600
 
 // A canvas that's drawn roughly as soon as anything moves, and sharply once it has come to rest.
-pub view Picture(scene: Scene, recipe: Recipe, knife: Knife, label: Str) {
+pub view Picture(scene: Scene, recipe: Recipe, flesh: Flesh, knife: Knife, label: Str) {
   var wanted_side: Side? = none
 
   task draw_roughly {
-    restart on recipe
+    restart on recipe, flesh
 
     model = engine.model_of(recipe)
     loop {
       await next_draw()
       drawn = copy knife
-      show(scene, engine.draw(scene, model, drawn, scene.rough), scene.rough)
+      show(scene, engine.draw(scene, model, flesh, drawn, scene.rough), scene.rough)
       if scene.pause is some(pause) { await sleep(pause) }
       await until knife != drawn
     }
@@ -26,11 +27,11 @@ pub view Picture(scene: Scene, recipe: Recipe, knife: Knife, label: Str) {
 
   task draw_sharply {
     run while recipe.form.ripeness >= 1.0
-    restart on recipe, knife, @wanted_side
+    restart on recipe, flesh, knife, @wanted_side
 
     await sleep(150ms)
     side = @wanted_side else return
-    show(scene, await draw_in_worker(scene, recipe, knife, side), side)
+    show(scene, await draw_in_worker(scene, recipe, flesh, knife, side), side)
   }
 
   fn watch_size(canvas: HTMLCanvasElement) {
@@ -55,9 +56,15 @@ pub view Picture(scene: Scene, recipe: Recipe, knife: Knife, label: Str) {
 }
 
 // A worker can't start while the network is down, and then the page draws the picture itself.
-fn draw_in_worker(scene: Scene, recipe: Recipe, knife: Knife, side: Side) -> List<u8> {
-  await worker.run(() => engine.draw(scene, engine.model_of(recipe), knife, side))
-    else engine.draw(scene, engine.model_of(recipe), knife, side)
+fn draw_in_worker(
+  scene: Scene,
+  recipe: Recipe,
+  flesh: Flesh,
+  knife: Knife,
+  side: Side,
+) -> List<u8> {
+  await worker.run(() => engine.draw(scene, engine.model_of(recipe), flesh, knife, side))
+    else engine.draw(scene, engine.model_of(recipe), flesh, knife, side)
 }
 
 fn canvas_of(scene: Scene) -> HTMLCanvasElement? {

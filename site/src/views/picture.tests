@@ -51,7 +51,7 @@ fn shows(tab: BrowserTab, cut: Knife) -> Bool {
   scale = tab.bounding_box(css("#slice")).width / 889.0
   [300, 400, 500, 600].all(at => {
     seen = tab.color_at(css("#slice"), (F64(at) + 0.5) * scale, (F64(at) + 0.5) * scale)
-    wanted = color_at(first, spot_under(cut.plane(), 889, 890 * at)).pixel()
+    wanted = color_at(first, :red, spot_under(cut.plane(), 889, 890 * at)).pixel()
     seen.r + 256 * seen.g + 65536 * seen.b == Int(wanted & 0xffffff)
   })
 }
