@@ -4,17 +4,46 @@
 // visitor had `seen`.
 import json { Json }
 import ./fruit/melon { Number, last_number }
-import ./fruit/mold { Mold }
+import ./fruit/mold { Flesh, Mold }
+import ./fruit/shape { Shape, starting_shape }
 import ./knife { Knife }
 
-pub data Plot { number: Number = 1, pinned: List<Knife> = [] }
+// What the visitor has made of Mine.
+pub data Design { shape: Shape, flesh: Flesh }
+
+pub const starting_design = Design { shape: starting_shape, flesh: :red }
+
+// Only Mine's plot has a design.
+pub data Plot { number: Number = 1, pinned: List<Knife> = [], design: Design? = none }
 Plot is Json
+
+pub fn Plot.fresh(mold: Mold) -> Plot {
+  if mold == :mine { Plot { design: starting_design } } else { Plot {} }
+}
+
+pub fn Plot.shape(self) -> Shape { @design?.shape else starting_shape }
+
+pub fn Plot.has_melon_of(self, other: Plot) -> Bool {
+  @number == other.number and @shape() == other.shape()
+}
 
 // `lost` has the molds that a damaged save has cost, until the visitor dismisses the news.
 pub data Plots { last_chosen: Mold = :box, by_mold: Map<Text, Plot> = Map(), lost: List<Mold> = [] }
+
 Plots is Json
 
-pub fn Plots.plot(self, mold: Mold) -> Plot { @by_mold.get(mold.name) else Plot {} }
+// An older version of the page, in another tab, writes Mine's pins back without their shape. They
+// mustn't pass for pins in the starting shape, so such a save can't be read.
+pub fn read_save(text: Str) -> Plots? {
+  claim if result is some(plots) { plots.plot(:mine).design is not none }
+
+  plots = try json.try_decode<Plots>(text)
+  if plots.plot(:mine).design is none { none } else { plots }
+}
+
+pub fn Plots.plot(self, mold: Mold) -> Plot { @by_mold.get(mold.name) else Plot.fresh(mold) }
+
+pub fn Plots.design(self) -> Design { @plot(:mine).design else panic("Mine has no design") }
 
 spec fn changes_only(mold: Mold, before: Plots, after: Plots) -> Bool {
   after.lost == before.lost and every other: Mold {
@@ -22,29 +51,33 @@ spec fn changes_only(mold: Mold, before: Plots, after: Plots) -> Bool {
   }
 }
 
+spec fn differs_only_in_pins(before: Plot, after: Plot) -> Bool {
+  after.number == before.number and after.design == before.design
+}
+
 pub fn Plots.add_pin(edit self, mold: Mold, seen: Plot, cut: Knife) {
-  claim changes_only(mold, old self, self) and @plot(mold).number == old @plot(mold).number
-  claim if seen.number == @plot(mold).number {
+  claim changes_only(mold, old self, self) and differs_only_in_pins(old @plot(mold), @plot(mold))
+  claim if seen.number == @plot(mold).number and seen.shape() == @plot(mold).shape() {
     identical(@plot(mold).pinned, old @plot(mold).pinned + [cut])
   } else {
     identical(self, old self)
   }
 
-  if @plot(mold).number != seen.number { return }
-  @by_mold.get_or_insert(mold.name, Plot {}).pinned.push(cut)
+  if not @plot(mold).has_melon_of(seen) { return }
+  @by_mold.get_or_insert(mold.name, Plot.fresh(mold)).pinned.push(cut)
 }
 
 pub fn Plots.remove_pin(edit self, mold: Mold, seen: Plot, cut: Knife) {
-  claim changes_only(mold, old self, self) and @plot(mold).number == old @plot(mold).number
-  claim if seen.number == @plot(mold).number {
+  claim changes_only(mold, old self, self) and differs_only_in_pins(old @plot(mold), @plot(mold))
+  claim if seen.number == @plot(mold).number and seen.shape() == @plot(mold).shape() {
     is_without_last(cut, (old @plot(mold)).pinned, @plot(mold).pinned)
   } else {
     identical(self, old self)
   }
 
-  if @plot(mold).number != seen.number { return }
+  if not @plot(mold).has_melon_of(seen) { return }
   at = @plot(mold).pinned.find_last_where(other => other == cut) else return
-  _ = @by_mold.get_or_insert(mold.name, Plot {}).pinned.remove(at)
+  _ = @by_mold.get_or_insert(mold.name, Plot.fresh(mold)).pinned.remove(at)
 }
 
 // The last pin that had this cut has gone, and no other has.
@@ -58,7 +91,7 @@ spec fn is_without_last(cut: Knife, before: [Knife], after: [Knife]) -> Bool {
 }
 
 pub fn Plots.replant(edit self, mold: Mold, seen: Plot) {
-  claim changes_only(mold, old self, self)
+  claim changes_only(mold, old self, self) and @plot(mold).design == old @plot(mold).design
 
   // No pin is carried over into the new melon, and nothing goes that the visitor hadn't seen.
   claim if seen == old @plot(mold) {
@@ -68,7 +101,29 @@ pub fn Plots.replant(edit self, mold: Mold, seen: Plot) {
   }
 
   if @plot(mold) != seen { return }
-  @by_mold[mold.name] = Plot { number: seen.number % last_number + 1 }
+  @by_mold[mold.name] = Plot { ..seen, number: seen.number % last_number + 1, pinned: [] }
+}
+
+pub fn Plots.redesign(edit self, seen: Plot, design: Design) {
+  spec was = old @plot(:mine)
+  claim changes_only(:mine, old self, self)
+  claim if was.shape() == design.shape {
+    identical(@plot(:mine), Plot { ..was, design })
+  } else if seen == was {
+    identical(@plot(:mine), Plot { number: 1, pinned: [], design })
+  } else {
+    identical(self, old self)
+  }
+
+  // No pin is carried into another shape, and none goes that the visitor hadn't seen.
+  claim @plot(:mine).shape() == was.shape() or @plot(:mine).pinned.is_empty()
+  claim identical(@plot(:mine).pinned, was.pinned) or seen.pinned == was.pinned
+
+  if @plot(:mine).shape() == design.shape {
+    @by_mold.get_or_insert(Mold.mine.name, Plot.fresh(:mine)).design = design
+  } else if @plot(:mine) == seen {
+    @by_mold[Mold.mine.name] = Plot { design }
+  }
 }
 
 pub fn Plots.dismiss_loss(edit self, seen: [Mold]) {

@@ -18,7 +18,10 @@ fn mend(entries: [Entry], lost_before: [Mold]) -> Plots {
 
   // What becomes of a mold depends on its own entry alone, and none is lost without a word.
   claim every mold: Mold {
-    identical(result.plot(mold), if entries[Int(mold)] is :readable(plot) { plot } else { Plot {} })
+    identical(
+      result.plot(mold),
+      if entries[Int(mold)] is :readable(plot) { plot } else { Plot.fresh(mold) },
+    )
   }
 
   claim every mold: Mold {
@@ -43,17 +46,20 @@ data Listing is Json { by_mold: Map<Text, RawJson> = Map() }
 fn entry_in(save: Str, mold: Mold) -> Entry {
   if json.try_decode<Listing>(save) is some(listing) {
     listed = listing.by_mold.get(mold.name) else return :absent
-    return read_entry(listed.text())
+    return read_entry(mold, listed.text())
   }
 
   // When the entries can't be listed, as in a save that's cut short, one that isn't found may have
   // been lost. So it counts as damaged.
   found = member(save, mold.name)
-  if is_closed_early(found) { :damaged } else { read_entry(found.value) }
+  if is_closed_early(found) { :damaged } else { read_entry(mold, found.value) }
 }
 
-fn read_entry(text: Str) -> Entry {
-  if json.try_decode<Plot>(text) is some(plot) { :readable(plot) } else { :damaged }
+fn read_entry(mold: Mold, text: Str) -> Entry {
+  claim if mold == :mine and result is :readable(plot) { plot.design is not none }
+
+  plot = json.try_decode<Plot>(text) else return :damaged
+  if mold == :mine and plot.design is none { :damaged } else { :readable(plot) }
 }
 
 // A stray brace can end an entry before its pins, and it would then pass for one that has none.

@@ -1,4 +1,6 @@
+import ./fruit/samples { cog }
 import ./knife { Knife }
+import ./plots { Design, read_save }
 
 const sound = `{"number":2,"pinned":[{"pivot":{"y":-22}}]}`
 
@@ -25,10 +27,13 @@ test kept_and_lost {
 }
 
 fn planted() -> Plots {
-  by_mold = Map.of(
-    Mold.all,
-    mold => (Text(mold.name), Plot { number: 20 + Int(mold), pinned: [Knife { turn: 1.5 }] }),
-  )
+  // Mine comes before Twist, whose name its twist mustn't be taken for.
+  var by_mold = Map<Text, Plot>()
+  for mold in Mold.all.sorted_by(mold => mold.name) {
+    design = if mold == :mine { some(Design { shape: cog, flesh: :orange }) } else { none }
+    by_mold[mold.name] = Plot { number: 20 + Int(mold), pinned: [Knife { turn: 1.5 }], design }
+  }
+
   Plots { last_chosen: :star, by_mold }
 }
 
@@ -46,7 +51,8 @@ test "wherever a save is cut short, the entries before that are kept, and the re
     mended = salvage(save.first_bytes(size))
     for mold in Mold.all {
       is_whole = ends[Int(mold)] <= size
-      expect (size, mended.plot(mold)) == (size, if is_whole { whole.plot(mold) } else { Plot {} })
+      expect (size, mended.plot(mold))
+        == (size, if is_whole { whole.plot(mold) } else { Plot.fresh(mold) })
       expect (size, mended.lost.has(mold)) == (size, not is_whole)
     }
   }
@@ -54,7 +60,7 @@ test "wherever a save is cut short, the entries before that are kept, and the re
 
 test "a character that's added, changed or dropped anywhere in one entry costs no other mold" {
   (whole, save) = (planted(), json.encode(planted()))
-  damaged = each(Mold.box, Mold.star, Mold.globe)
+  damaged = each(Mold.box, Mold.mine, Mold.star, Mold.globe)
   (stray, dropped) = (each("", "x", `"`, ",", ":", `{`, `}`, "[", "]", `\`), each(0, 1))
   (start, end) = span_of(damaged, save)
   for at in start..end {
@@ -65,7 +71,7 @@ test "a character that's added, changed or dropped anywhere in one entry costs n
     expect mended.lost.all(mold => mold == damaged)
 
     // Damage that leaves a save readable, such as a dropped digit, can't be noticed.
-    if json.try_decode<Plots>(text) is none {
+    if read_save(text) is none {
       expect (text, mended.lost.has(damaged)) == (text, mended.plot(damaged) != whole.plot(damaged))
     }
   }
@@ -73,4 +79,27 @@ test "a character that's added, changed or dropped anywhere in one entry costs n
 
 test "an entry with no list of pins is kept when the next one has lost its colon" {
   expect salvage(`{"by_mold":{"box":{"number":2},"star"{"number":3}}}`).plot(:box).number == 2
+}
+
+test "a design that's off the limits or steps, or that's missing, is damage to Mine alone" {
+  (from, to) = each(
+    ("[80,120", "[500,120"),
+    ("[80,120", "[75,120"),
+    ("[80,120", "[83,120"),
+    ("[80,120", "[80.5,120"),
+    ("[80,120", "[120"),
+    ("[80,120", "[80,80,120"),
+    (":-90", ":100"),
+    (":-90", ":-105"),
+    (":-90", ":10"),
+    ("orange", "blue"),
+    ("handles", "hands"),
+    ("design", "gone"),
+  )
+  save = json.encode(planted()).replace(from, to)
+  mended = salvage(save)
+  expect read_save(save) is none and mended.lost == [Mold.mine]
+  for mold in Mold.all {
+    expect mended.plot(mold) == if mold == :mine { Plot.fresh(:mine) } else { planted().plot(mold) }
+  }
 }

@@ -15,7 +15,8 @@ pub const half_depth = 80.0
 pub type Handle = Int where nearest_handle <= it <= farthest_handle and it % handle_step == 0
 pub type Twist = Int where -most_twist <= it <= most_twist and it % twist_step == 0
 
-// The handles go clockwise from 12 o'clock, and each is a distance from the middle.
+// The handles go clockwise from 12 o'clock, and each is a distance from the middle. This is saved,
+// and no field may have a mold's name, which is all that salvage.stet knows an entry by.
 pub data Shape { handles: [Handle; hours], twist_degrees: Twist }
 
 pub const starting_shape = Shape { handles: [100; hours], twist_degrees: 0 }

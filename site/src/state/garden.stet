@@ -4,14 +4,14 @@ import ../fruit/form { Form }
 import ../fruit/melon { Recipe }
 import ../fruit/mold { Mold }
 import ../knife { Knife }
-import ../plots { Plot, Plots }
+import ../plots { Plot, Plots, read_save }
 import ../salvage { salvage }
 import ./hand
 import ./motion { animate }
 
 const save_key = "plots"
 
-live saved = storage.slot(save_key, Plots {})
+live saved = storage.slot(save_key, Plots {}, from_text: read_save)
 
 // While the slot can't read its text, the page goes by what could be salvaged from that.
 var salvaged = salvage_stored()
@@ -24,12 +24,18 @@ pub var chosen: Mold = @kept.last_chosen
 var ripeness = 0.0
 
 pub live plot = @kept.plot(@chosen)
-pub live ripe_recipe = Recipe { form: Form { mold: @chosen }, number: @plot.number }
-pub live flesh = @chosen.flesh()
+pub live design = @kept.design()
+pub live flesh = if @chosen == :mine { @design.flesh } else { @chosen.flesh() }
+
+pub live ripe_recipe = Recipe {
+  form: Form { mold: @chosen, shape: @plot.shape() },
+  number: @plot.number,
+}
+
 pub live fruit = @ripe_recipe.grow()
 
 // This is the melon as it looks now, which may still be swelling.
-pub live recipe = Recipe { ..@ripe_recipe, form: Form { mold: @chosen, ripeness: @ripeness } }
+pub live recipe = Recipe { ..@ripe_recipe, form: Form { ..@ripe_recipe.form, ripeness: @ripeness } }
 pub live is_ripe = @ripeness >= 1.0
 
 pub fn choose(mold: Mold) {
@@ -38,18 +44,18 @@ pub fn choose(mold: Mold) {
 }
 
 pub fn add_pin(cut: Knife) {
-  (shape, seen) = (@chosen, @plot)
-  change(it => it.add_pin(shape, seen, cut))
+  (mold, seen) = (@chosen, @plot)
+  change(it => it.add_pin(mold, seen, cut))
 }
 
 pub fn remove_pin(cut: Knife) {
-  (shape, seen) = (@chosen, @plot)
-  change(it => it.remove_pin(shape, seen, cut))
+  (mold, seen) = (@chosen, @plot)
+  change(it => it.remove_pin(mold, seen, cut))
 }
 
 pub fn replant(seen: Plot) {
-  shape = @chosen
-  change(it => it.replant(shape, seen))
+  mold = @chosen
+  change(it => it.replant(mold, seen))
 }
 
 pub fn dismiss_loss() {

@@ -199,9 +199,11 @@ test "whichever entries are damaged, and however, just those molds are lost, and
     (number, turn) = (2 + rng.below(98), rng.float())
     (from, to) = spoilings[kinds - 1 - rng.below(4)]
     is_damaged = rng.below(3) == 0
-    entry = json.fill(`{"number": ?, "pinned": [{"turn": ?}]}`, number, turn)
+    rest = if shape == :mine { ", {cat_design}," } else { "," }
+    entry = json.fill(`{"number": ?, "pinned": [{"turn": ?}]}`, number, turn).replace(",", rest)
+    whole = Plot { ..json.decode<Plot>(entry), number, pinned: [Knife { turn }] }
     entries.push("\"{shape.name}\":{if is_damaged { entry.replace(from, to) } else { entry }}")
-    wanted.push(if is_damaged { Plot {} } else { Plot { number, pinned: [Knife { turn }] } })
+    wanted.push(if is_damaged { Plot.fresh(shape) } else { whole })
   }
 
   save = `{"last_chosen":"twist","by_mold":{` + entries.join(",") + `}}`
@@ -211,8 +213,8 @@ test "whichever entries are damaged, and however, just those molds are lost, and
   written = json.decode<Plots>(tab.stored(:local, "plots") else panic("nothing is saved"))
   expect Mold.all.map(shape => written.plot(shape)) == wanted
   expect Mold.all.map(shape => loss_told(tab).contains(shape.label))
-    == wanted.map(kept => kept == Plot {})
-  if wanted.has(Plot {}) { expect tab.stored(:local, "plots.unread") == save }
+    == wanted.map(kept => kept.number == 1)
+  if wanted.any(kept => kept.number == 1) { expect tab.stored(:local, "plots.unread") == save }
 }
 
 test "dismissing a loss first of all keeps the damaged text, and a later loss is told afresh" {
@@ -274,4 +276,72 @@ test "a damaged save isn't written over when there's no room for its copy" {
   tab.reload()
   expect melon_shown(tab) == "Box melon no. 2, 2 of 3"
     and tab.stored(:local, "plots.unread") == save
+}
+
+test "with no save, Mine is red, 200 mm across and 160 mm deep" {
+  set_time_limit(2m)
+  tab = open_saved(none)
+  tab.click("Mine")
+  expect melon_shown(tab) == "Mine melon no. 1, 0 of 3"
+  expect counts(tab) == ["0 of 8", "0 of 3", "0 of 105"] and color_seen(tab, 0.0, 45.0) == "red"
+  expect color_seen(tab, 97.0, 0.0) != "clear" and color_seen(tab, 103.0, 0.0) == "clear"
+  click_slice(tab, 0.0, -25.0)
+  expect said(tab) == "Pinned chamber 1."
+  tab.type("Push", "77")
+  wait(1s)
+  expect color_seen(tab, 0.0, 0.0) != "clear"
+  tab.type("Push", "83")
+  wait(1s)
+  for right in [0.0, 30.0, 60.0, 90.0] { expect color_seen(tab, right, 0.0) == "clear" }
+}
+
+// This is how the first version that had Mine saved it.
+const cat_design = `"design":{"shape":{"handles":[80,120,100,100,100,100,100,100,100,100,100,120],`
+  + `"twist_degrees":0},"flesh":"yellow"}`
+
+const cat_saved = `{"last_chosen":"mine","by_mold":{"box":`
+  + sound_entry
+  + `,"mine":{"number":3,"pinned":[{"pivot":{"y":-25}}],`
+  + cat_design
+  + `}}}`
+
+test "Mine comes back in its saved shape and color, which a new melon keeps" {
+  set_time_limit(2m)
+  tab = open_saved(cat_saved)
+  expect melon_shown(tab) == "Mine melon no. 3, 1 of 3" and loss_told(tab) == ""
+  tab.click("New melon")
+  tab.click("Grow it")
+  expect melon_shown(tab) == "Mine melon no. 4, 0 of 3" and color_seen(tab, 0.0, 45.0) == "yellow"
+  expect color_seen(tab, 58.0, 101.0) != "clear" and color_seen(tab, 0.0, 83.0) == "clear"
+}
+
+test "a shape that's damaged, or that an older tab has dropped, costs Mine alone" {
+  set_time_limit(2m)
+  (from, to) = each(
+    ("[80,", "[500,"),
+    ("[80,", "[83,"),
+    ("[80,", "["),
+    (`degrees":0`, `degrees":100`),
+    ("," + cat_design, ""),
+  )
+  tab = open_saved(cat_saved.replace(from, to))
+  expect loss_told(tab) == "Part of your saved hunt couldn't be read, so Mine has started afresh."
+  expect melon_shown(tab) == "Mine melon no. 1, 0 of 3" and color_seen(tab, 0.0, 45.0) == "red"
+  expect color_seen(tab, 58.0, 101.0) == "clear" and color_seen(tab, 0.0, 97.0) != "clear"
+  tab.click("Box")
+  expect melon_shown(tab) == "Box melon no. 2, 1 of 3"
+}
+
+test "a tab that hasn't heard of Mine's new shape doesn't pin it, pull its pins or replace it" {
+  set_time_limit(2m)
+  tab = open_saved(cat_saved.replace("[80,", "[85,"))
+  tab.store(:local, "plots", cat_saved, is_heard: false)
+  match each(0..3) {
+    0 => click_slice(tab, 22.0, 13.0)
+    1 => tab.click("Pull out the last pin")
+    else => for label in ["New melon", "Grow it"] { tab.click(label) }
+  }
+
+  expect melon_shown(tab) == "Mine melon no. 3, 1 of 3" and not tab.is_visible("Grow it")
+  expect tab.count(css(".dot")) == 1 and color_seen(tab, 0.0, 83.0) == "clear"
 }

@@ -37,7 +37,7 @@ pub view Marks() {
       }
       <Crosshair plane={@plane}/>
     } else if hand.is_at_first_cut {
-      <polygon class="wall" points={outline(garden.chosen)}/>
+      <polygon class="wall" points={outline(garden.ripe_recipe.form)}/>
     }
   </Overlay>
 }

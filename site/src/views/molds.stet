@@ -7,22 +7,27 @@ import ../state/garden
 
 pub view Molds() {
   <div class="molds" role="group" aria-label="Mold">
-    for shape in Mold.all {
-      <button aria-pressed={shape == garden.chosen} on.click={garden.choose(shape)}>
-        <svg viewBox="-135 -140 270 270" aria-hidden="true"><polygon points={outline(shape)}/></svg>
-        {shape.label}
-      </button>
-    }
+    for mold in Mold.all { <MoldButton mold={mold}/> }
     <button class="chore" on.click={await replant()}>
       <Icon name={icons.sprout}/>"New melon"
     </button>
   </div>
 }
 
-// This asks again if another tab has changed the pins meanwhile, and stops if it has replanted.
+view MoldButton(mold: Mold) {
+  live form = if mold == :mine { Form { mold, shape: garden.design.shape } } else { Form { mold } }
+
+  <button aria-pressed={mold == garden.chosen} on.click={garden.choose(mold)}>
+    <svg viewBox="-135 -140 270 270" aria-hidden="true"><polygon points={outline(@form)}/></svg>
+    {mold.label}
+  </button>
+}
+
+// This asks again if another tab has changed the pins meanwhile, and stops if it has grown
+// another melon.
 fn replant() {
-  unwanted = garden.plot.number
-  while garden.plot.number == unwanted {
+  unwanted = copy garden.plot
+  while garden.plot.has_melon_of(unwanted) {
     seen = copy garden.plot
     if not (seen.pinned.is_empty() or await is_sure()) { return }
     garden.replant(seen)
@@ -39,9 +44,9 @@ fn is_sure() -> Bool {
 }
 
 // A mold's icon is the real outline of its first slice.
-pub fn outline(mold: Mold) -> Text {
+pub fn outline(form: Form) -> Text {
   corners = List.filled_by(180, i => {
-    point = Form { mold }.rim(F64(2 * i).to_radians())
+    point = form.rim(F64(2 * i).to_radians())
     "{point.x.to_fixed(0)},{(-point.y).to_fixed(0)}"
   })
 

@@ -1,0 +1,33 @@
+import ./fruit/samples { cat }
+
+type Tab = Int where 0 <= it <= 2
+type Step = hear | pin | pull | replant | redesign(is_cat: Bool, is_twisted: Bool, flesh: Flesh)
+
+// Each pin's angles record the melon that its tab was showing.
+fn pin_in(plot: Plot) -> Knife {
+  Knife { turn: F64(plot.shape().handles[0] + plot.shape().twist_degrees), tilt: F64(plot.number) }
+}
+
+test "whatever tabs do that haven't heard from each other, a pin stays with its own melon" (
+  steps: List<(Tab, Step)>,
+) {
+  var plots = Plots {}, shown = [Plot.fresh(:mine); 3]
+  for (tab, step) in steps {
+    seen = copy shown[tab]
+    match step {
+      :hear => {}
+      :pin => plots.add_pin(:mine, seen, pin_in(seen))
+      :pull => plots.remove_pin(:mine, seen, pin_in(seen))
+      :replant => plots.replant(:mine, seen)
+      :redesign(is_cat, is_twisted, flesh) => {
+        outline = if is_cat { cat } else { starting_shape }
+        shape = Shape { ..outline, twist_degrees: if is_twisted { 15 } else { 0 } }
+        plots.redesign(seen, Design { shape, flesh })
+      }
+    }
+
+    shown[tab] = plots.plot(:mine)
+    expect shown[tab].pinned.all(cut => cut == pin_in(shown[tab]))
+    expect read_save(json.encode(plots)) == plots
+  }
+}
