@@ -59,6 +59,42 @@ main > header .loss p { color: var(--cream) }
 .molds .chore { grid-column: span 2; display: flex; gap: 0.35rem; min-height: 2.1rem; padding: 0; font-size: 0.8rem; white-space: nowrap }
 .molds .chore svg { width: 1.1rem; height: 1.1rem; color: var(--rind) }
 
+/* The workbench */
+
+.workbench[open] {
+  display: grid;
+  grid-template: "header header" "dial twist" 1fr "dial flesh" "dial footer" / minmax(0, 1fr) 16rem;
+  gap: 1rem 1.5rem;
+  width: min(46rem, 100vw - 1rem);
+  max-width: none;
+}
+
+.workbench > * { margin: 0 }
+.workbench header { grid-area: header; display: grid; gap: 0.25rem }
+.workbench fieldset { grid-area: flesh; display: flex; flex-flow: row wrap; gap: 0.25rem 0.9rem }
+.workbench fieldset input { border: 2px solid var(--melon) }
+.workbench fieldset input:checked { background-color: var(--melon) }
+.workbench footer { grid-area: footer; display: grid; grid-template-columns: 1fr 1fr; gap: 0.5rem }
+
+.dial { grid-area: dial; width: min(100%, max(100dvh - 12rem, 15rem)); aspect-ratio: 1; place-self: center; border-radius: 50%; background: #0a1914; touch-action: none; user-select: none }
+.dial .outline { fill: var(--leaf); stroke: var(--rind); stroke-width: 2; stroke-linejoin: round }
+.dial text { fill: var(--cream); text-anchor: middle }
+.dial .hour { fill: var(--sage); font: italic 13px var(--font-heading) }
+.dial .distance { font: 24px var(--font-heading) }
+.spoke { stroke: #a5bfa966; stroke-width: 2; stroke-linecap: round }
+.handle { cursor: grab; outline: none }
+.handle .grab { fill: transparent }
+.handle .knob { fill: var(--cream); stroke: var(--night); stroke-width: 1.5 }
+.handle.chosen .knob { fill: var(--trail) }
+.handle:focus-visible .knob { stroke: #4fdcf266; stroke-width: 10; paint-order: stroke }
+
+.twist { grid-area: twist; display: grid; gap: 0.5rem; align-content: center; align-items: center }
+.twist .degrees { float: inline-end; color: var(--sage); font-variant-numeric: tabular-nums }
+.preview { width: min(100%, clamp(4rem, 100dvh - 21rem, 14rem)); justify-self: center }
+.preview polygon { fill: #2f6b3c; stroke: #2f6b3c; stroke-width: 1 }
+.preview polygon:last-child { fill: var(--leaf); stroke: var(--rind); stroke-width: 3 }
+.preview polyline { fill: none; stroke: var(--rind); stroke-width: 5; stroke-linecap: round }
+
 /* The board */
 
 .specimen { color: var(--sage); font-size: 1.05rem; font-style: italic; font-weight: 400; letter-spacing: 0.02em }
@@ -155,6 +191,7 @@ main > header .loss p { color: var(--cream) }
   h1 em { display: inline; font-size: 1.6rem }
   .molds { grid-template-columns: repeat(12, 1fr) }
   .molds svg { width: 1.5rem; height: 1.5rem }
+  .molds .chore { font-size: 0.72rem }
   .marks text { font-size: 10px }
 }
 
@@ -163,6 +200,8 @@ main > header .loss p { color: var(--cream) }
   main > header, .stage { gap: 0.4rem }
   .molds { grid-template-columns: repeat(4, 1fr) }
   .remark { font-size: 0.9rem }
+  .workbench[open] { grid-template: "header" "dial" "twist" "flesh" "footer" / minmax(0, 1fr); gap: 0.75rem; padding: 1rem }
+  .twist { grid-template-columns: 6rem minmax(0, 1fr) }
 
   /* The sliders have to be on the screen together with the slice. */
   .knife { grid-template-columns: 6.5rem minmax(0, 1fr); gap: 0.6rem; align-items: center }

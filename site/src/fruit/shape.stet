@@ -21,6 +21,12 @@ pub data Shape { handles: [Handle; hours], twist_degrees: Twist }
 
 pub const starting_shape = Shape { handles: [100; hours], twist_degrees: 0 }
 
+// The step that's nearest to a distance, within the limits.
+pub fn handle_near(mm: F64) -> Handle {
+  (least, most) = (nearest_handle / handle_step, farthest_handle / handle_step)
+  handle_step * (mm / F64(handle_step)).round().to_int_clamped(least, most)
+}
+
 // The way from the middle to a time on the clock, which needn't be a whole hour.
 pub fn spoke(hour: F64) -> Vector {
   angle = hour * tau / F64(hours)

@@ -52,3 +52,11 @@ test "a handle and a twist keep to their limits and steps" {
 
 // A line of sight meets a blade that's edge on at no point, and so at no hour.
 expect starting_shape.radius(F64(-1).sqrt()).is_nan()
+
+test handle_near {
+  135.0  => 120
+  102.6  => 105
+  102.4  => 100
+  82.0   => 80
+  -110.0 => 80
+}

@@ -4,7 +4,7 @@ import ../fruit/form { Form }
 import ../fruit/melon { Recipe }
 import ../fruit/mold { Mold }
 import ../knife { Knife }
-import ../plots { Plot, Plots, read_save }
+import ../plots { Design, Plot, Plots, read_save }
 import ../salvage { salvage }
 import ./hand
 import ./motion { animate }
@@ -24,6 +24,7 @@ pub var chosen: Mold = @kept.last_chosen
 var ripeness = 0.0
 
 pub live plot = @kept.plot(@chosen)
+pub live mine = @kept.plot(:mine)
 pub live design = @kept.design()
 pub live flesh = if @chosen == :mine { @design.flesh } else { @chosen.flesh() }
 
@@ -57,6 +58,8 @@ pub fn replant(seen: Plot) {
   mold = @chosen
   change(it => it.replant(mold, seen))
 }
+
+pub fn redesign(seen: Plot, wanted: Design) { change(it => it.redesign(seen, wanted)) }
 
 pub fn dismiss_loss() {
   seen = @lost

@@ -44,6 +44,6 @@ fn wheel_push(event: PointerEvent) -> F64 {
   mm_per_pinch * motion.scale.ln() - mm_per_wheel_pixel * motion.dy
 }
 
-fn position_of(event: PointerEvent) -> (F64, F64) {
+pub fn position_of(event: PointerEvent) -> (F64, F64) {
   ((2.0 * event.x / event.width - 1.0) * reach, (1.0 - 2.0 * event.y / event.height) * reach)
 }

@@ -4,14 +4,21 @@ import widgets/dialog
 import ../fruit/form { Form }
 import ../fruit/mold { Mold }
 import ../state/garden
+import ./workbench { Workbench }
 
 pub view Molds() {
+  var is_shaping = false
+
   <div class="molds" role="group" aria-label="Mold">
     for mold in Mold.all { <MoldButton mold={mold}/> }
+    <button class="chore" on.click={@is_shaping = true}>
+      <Icon name={icons.spline}/>"Shape my mold"
+    </button>
     <button class="chore" on.click={await replant()}>
       <Icon name={icons.sprout}/>"New melon"
     </button>
   </div>
+  if @is_shaping { <Workbench on.close={@is_shaping = false}/> }
 }
 
 view MoldButton(mold: Mold) {

@@ -1,0 +1,117 @@
+// Where the visitor shapes Mine. Nothing is kept of her draft until she grows it.
+import widgets/dialog { AlertDialog }
+import ../fruit/mold { Flesh }
+import ../fruit/shape { Shape, hours, most_twist, twist_step }
+import ../fruit/vector { Vector }
+import ../knife { Knife }
+import ../paint/flesh { plain_flesh_color }
+import ../paint/outside { camera_for }
+import ../plots { Design }
+import ../state/garden
+import ./dial { Dial, place_of, points, wall_of }
+
+pub view Workbench(on.close) {
+  var draft = garden.design
+
+  // A stray click outside an AlertDialog doesn't throw the draft away.
+  <AlertDialog class="workbench" aria-label="Shape my mold" on.close={on.close()}>
+    <header>
+      <h2>"Shape my mold"</h2>
+      <p>"Drag a handle along its spoke, or reach it by Tab and use the arrow keys."</p>
+    </header>
+    <Dial shape={edit @draft.shape}/>
+    <div class="twist">
+      <Preview shape={@draft.shape}/>
+      <label>
+        <span>"Twist " <span class="degrees">"{@draft.shape.twist_degrees}°"</span></span>
+        <input
+          type="range"
+          aria-label="Twist of the mold"
+          min={-most_twist}
+          max={most_twist}
+          step={twist_step}
+          value={edit @draft.shape.twist_degrees}
+        />
+      </label>
+    </div>
+    <fieldset>
+      <legend>"Flesh"</legend>
+      for choice in Flesh.all {
+        (red, green, blue) = plain_flesh_color(choice).channels()
+        <label style.--melon="rgb({red} {green} {blue})">
+          <input
+            type="radio"
+            name="flesh"
+            checked={@draft.flesh == choice}
+            on.change={@draft.flesh = choice}
+          />
+          {choice.label}
+        </label>
+      }
+    </fieldset>
+    <footer>
+      <button type="button" on.click={on.close()}>"Cancel"</button>
+      <button
+        type="button"
+        class="primary"
+        on.click={if await grow(copy @draft) { await on.close() }}
+      >
+        "Grow it"
+      </button>
+    </footer>
+  </AlertDialog>
+}
+
+// Returns false if she'd rather keep her pins. It asks again if another tab has changed them.
+fn grow(design: Design) -> Bool {
+  loop {
+    seen = copy garden.mine
+    if not (seen.shape() == design.shape or seen.pinned.is_empty() or await is_sure()) {
+      return false
+    }
+
+    garden.redesign(seen, design)
+    if garden.design == design { break }
+  }
+
+  garden.choose(:mine)
+  true
+}
+
+fn is_sure() -> Bool {
+  await dialog.confirm(
+    "Grow a new melon in this shape?",
+    detail: "The melon that's in Mine now will be gone, and so will its pins.",
+    accept: "Grow it",
+    decline: "Keep this one",
+  )
+}
+
+const layer_mm = 8
+
+// The mold from outside, as a stack of outlines from back to front. A rib runs through each handle,
+// so that the twist shows even in a round mold.
+view Preview(shape: Shape) {
+  wall = wall_of(shape)
+
+  <svg class="preview" viewBox="-150 -150 300 300" role="img" aria-label="The mold and its twist">
+    for z in -80..=80 by layer_mm {
+      if z > -80 {
+        for hour in 0..hours {
+          <polyline
+            points={points(
+              [z - layer_mm, z].map(depth => seen_at(shape, place_of(shape, hour), depth))
+            )}
+          />
+        }
+      }
+      <polygon points={points(wall.map(point => seen_at(shape, point, z)))}/>
+    }
+  </svg>
+}
+
+const camera = camera_for(Knife {}.plane())
+
+fn seen_at(shape: Shape, point: Vector, z: Int) -> Vector {
+  camera.locate(shape.twisted(Vector { ..point, z: F64(z) }, 1.0))
+}
