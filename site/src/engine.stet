@@ -17,9 +17,9 @@ pub table Scene | rough: Side | pause: Duration? {
 pub unique type Model { melon: Melon }
 
 export fn model_of(recipe: Recipe) -> Model {
-  claim identical(result.melon, recipe.grow())
+  claim recipe.grow() returns grown and identical(result.melon, grown)
 
-  Model { melon: recipe.grow() }
+  Model { melon: recipe.grow() catch _ { panic("the page draws only a melon that it has grown") } }
 }
 
 // Gives four bytes for each pixel, as a canvas takes them.

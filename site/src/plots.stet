@@ -23,6 +23,8 @@ pub fn Plot.fresh(mold: Mold) -> Plot {
 
 pub fn Plot.shape(self) -> Shape { @design?.shape else starting_shape }
 
+pub fn Plot.next_number(self) -> Number { @number % last_number + 1 }
+
 pub fn Plot.has_melon_of(self, other: Plot) -> Bool {
   @number == other.number and @shape() == other.shape()
 }
@@ -101,7 +103,7 @@ pub fn Plots.replant(edit self, mold: Mold, seen: Plot) {
   }
 
   if @plot(mold) != seen { return }
-  @by_mold[mold.name] = Plot { ..seen, number: seen.number % last_number + 1, pinned: [] }
+  @by_mold[mold.name] = Plot { ..seen, number: seen.next_number(), pinned: [] }
 }
 
 pub fn Plots.redesign(edit self, seen: Plot, design: Design) {

@@ -8,6 +8,10 @@ pub const welcome =
 pub const nothing_there = "There's nothing to pin there. The knife now tilts about that point."
 pub const trail_complete = "That's the whole trail, from the rind to the grub."
 
+pub const barren = "This melon can't be grown by the rules. Try a new melon, or another shape."
+pub const barren_next = "The next melon can't be grown by the rules, so nothing has changed."
+pub const barren_shape = "This shape's melon can't be grown by the rules, so nothing has changed."
+
 pub fn name_of(find: Find) -> Text {
   match find {
     :seed(id) => "seed {id + 1}"

@@ -6,8 +6,8 @@ import ./finder { is_nearest, nearest }
 import ./form { Form }
 import ./mold { Mold }
 import ./plan { layer_at }
-import ./room { layer_of, rooms_are_clear }
-import ./seeds { Seeds, no_spot_is_in_two_seeds }
+import ./room { fits_easily, is_all_in, layer_of, rooms_are_clear }
+import ./seeds { Seeds, no_spot_is_in_two_seeds, seed_count }
 import ./shape { Shape, starting_shape }
 import ./tunnel { Tunnel, goes_through_flesh, mouth_beads, never_cuts_a_seed }
 
@@ -27,12 +27,18 @@ pub type Melon { pub readonly form: Form, pub readonly seeds: Seeds, tunnel: Tun
 // All that's needed to grow a melon.
 pub data Recipe { form: Form, number: Number }
 
+// The melon can't be grown by the rules. No shape or number is known to do this.
+pub data Barren {}
+
 // The grub doesn't come until the fruit is ripe.
 pub fn Recipe.grow(self) -> Melon {
-  claim result.form.mold == @form.mold and result.form.shape == @form.shape
-  claim result.beads().is_empty() == (@form.ripeness < 1.0)
-  claim if @form.ripeness >= 1.0 {
-    identical(result, Melon.ripe(@form.mold, @number, shape: @form.shape))
+  claim if succeeds {
+    result.form.mold == @form.mold and result.form.shape == @form.shape
+  }
+
+  claim if succeeds { result.beads().is_empty() == (@form.ripeness < 1.0) }
+  claim if succeeds and @form.ripeness >= 1.0 {
+    Melon.ripe(@form.mold, @number, shape: @form.shape) returns ripe and identical(result, ripe)
   }
 
   if @form.ripeness < 1.0 { return Melon.unripe(@form, @number) }
@@ -45,15 +51,27 @@ fn Melon.unripe(form: Form, number: Number) -> Melon {
 }
 
 pub fn Melon.ripe(mold: Mold, number: Number, shape: Shape = starting_shape) -> Melon {
-  claim result.tunnel is some(dug) and result.beads() == dug.beads
-  claim identical(result.form, Form { mold, shape })
+  claim if succeeds { result.tunnel is some(dug) and result.beads() == dug.beads }
+  claim if succeeds {
+    identical(result.form, Form { mold, shape }) and result.seeds.all.size == 105
+  }
+
+  // In the other molds a pocket may reach into the rind, though its seed doesn't.
+  claim if succeeds and mold == :mine and rooms_are_clear(result.form) {
+    every pocket in result.seeds.pockets { is_all_in(result.form, :under_rind, pocket) }
+  }
 
   var rng = random.new(number)
   form = Form { mold, shape }
   seeds = Seeds.sown(form, edit rng)
-  tunnel = dig(form, seeds.pockets, edit rng) else panic("the grub found no way in")
+  if seeds.all.size != seed_count { fail Barren {} }
+  if mold == :mine and not seeds.pockets.all(pocket => fits_easily(form, pocket)) { fail Barren {} }
+  tunnel = dig(form, seeds.pockets, edit rng) else fail Barren {}
   Melon { form, seeds, tunnel }
 }
+
+// This has no seeds and no tunnel, and stands in for a melon that can't be grown.
+pub fn Melon.bare(form: Form) -> Melon { Melon { form, seeds: Seeds.empty(), tunnel: none } }
 
 pub fn Melon.beads(self) -> [Ball] {
   if @tunnel is some(dug) { dug.beads } else { [] }

@@ -9,6 +9,7 @@ import ./vector { Vector }
 
 pub const row_count = 15
 const seeds_each_way = 3
+pub const seed_count = row_count * (2 * seeds_each_way + 1)
 const largest_pocket = 8.5
 const shrinking_step = 25  // This is in hundredths of a millimeter.
 
@@ -31,6 +32,8 @@ pub proof fn no_spot_is_in_two_seeds(seeds: Seeds, earlier: Size, later: Size, s
 
   apart_balls_share_nothing(seeds.pockets[earlier], seeds.pockets[later], spot)
 }
+
+pub fn Seeds.empty() -> Seeds { Seeds {} }
 
 pub fn Seeds.sown(form: Form, edit rng: Rng) -> Seeds {
   var placed = List<(Seed, Vector)>()

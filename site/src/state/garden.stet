@@ -1,8 +1,9 @@
 // The melon that's on the table.
 import storage
 import ../fruit/form { Form }
-import ../fruit/melon { Recipe }
+import ../fruit/melon { Melon, Number, Recipe }
 import ../fruit/mold { Mold }
+import ../fruit/shape { Shape }
 import ../knife { Knife }
 import ../plots { Design, Plot, Plots, read_save }
 import ../salvage { salvage }
@@ -33,11 +34,22 @@ pub live ripe_recipe = Recipe {
   number: @plot.number,
 }
 
-pub live fruit = @ripe_recipe.grow()
+live grown = try_growing(@ripe_recipe)
+pub live fruit = @grown else Melon.bare(@ripe_recipe.form)
+pub live is_barren = @grown is none
 
 // This is the melon as it looks now, which may still be swelling.
 pub live recipe = Recipe { ..@ripe_recipe, form: Form { ..@ripe_recipe.form, ripeness: @ripeness } }
-pub live is_ripe = @ripeness >= 1.0
+pub live is_ripe = @ripeness >= 1.0 and not @is_barren
+
+fn try_growing(wanted: Recipe) -> Melon? {
+  some(wanted.grow()) catch _ { none }
+}
+
+// The page asks this before it gives up Mine's melon for another.
+pub fn can_grow(shape: Shape, number: Number) -> Bool {
+  try_growing(Recipe { form: Form { mold: :mine, shape }, number }) is not none
+}
 
 pub fn choose(mold: Mold) {
   @chosen = mold

@@ -25,6 +25,8 @@ task greet {
   @remark = words.welcome
 }
 
+pub fn report_barren() { @remark = words.barren_next }
+
 pub fn pin_at(right: F64, up: F64) {
   if not garden.is_ripe { return }
   hand.pivot_at(right, up)

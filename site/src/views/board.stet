@@ -2,6 +2,7 @@
 import ../state/garden
 import ../state/hand
 import ../state/hunt
+import ../words
 import ./grip { Grip }
 import ./marks { Marks }
 import ./picture { Picture }
@@ -9,16 +10,24 @@ import ./picture { Picture }
 pub view Board() {
   <h2 class="specimen">"{garden.chosen.label} melon no. {garden.plot.number}"</h2>
   <Grip class="board" on.tap={hunt.pin_at(value.0, value.1)}>
-    <Picture
-      scene={:slice}
-      recipe={garden.recipe}
-      flesh={garden.flesh}
-      knife={hand.cut}
-      label="The slice"
-    />
+    if not garden.is_barren {
+      <Picture
+        scene={:slice}
+        recipe={garden.recipe}
+        flesh={garden.flesh}
+        knife={hand.cut}
+        label="The slice"
+      />
+    }
     <Marks/>
   </Grip>
   <p class="remark" role="status">
-    if garden.is_ripe { {hunt.remark} } else { "The melon is swelling into its mold…" }
+    if garden.is_barren {
+      {words.barren}
+    } else if garden.is_ripe {
+      {hunt.remark}
+    } else {
+      "The melon is swelling into its mold…"
+    }
   </p>
 }

@@ -12,13 +12,15 @@ pub view Cutaway() {
   live camera = camera_for(hand.cut.plane())
 
   <Grip class="cutaway">
-    <Picture
-      scene={:outside}
-      recipe={garden.recipe}
-      flesh={garden.flesh}
-      knife={hand.cut}
-      label="The cut melon in its mold"
-    />
+    if not garden.is_barren {
+      <Picture
+        scene={:outside}
+        recipe={garden.recipe}
+        flesh={garden.flesh}
+        knife={hand.cut}
+        label="The cut melon in its mold"
+      />
+    }
     if garden.is_ripe {
       <Overlay scene={:outside} plane={@camera}>
         if hunt.is_over { <Route camera={@camera}/> }

@@ -4,6 +4,7 @@ import widgets/dialog
 import ../fruit/form { Form }
 import ../fruit/mold { Mold }
 import ../state/garden
+import ../state/hunt
 import ./workbench { Workbench }
 
 pub view Molds() {
@@ -34,6 +35,10 @@ view MoldButton(mold: Mold) {
 // another melon.
 fn replant() {
   unwanted = copy garden.plot
+  if garden.chosen == :mine and not garden.can_grow(unwanted.shape(), unwanted.next_number()) {
+    return hunt.report_barren()
+  }
+
   while garden.plot.has_melon_of(unwanted) {
     seen = copy garden.plot
     if not (seen.pinned.is_empty() or await is_sure()) { return }

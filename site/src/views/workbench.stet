@@ -8,16 +8,30 @@ import ../paint/flesh { plain_flesh_color }
 import ../paint/outside { camera_for }
 import ../plots { Design }
 import ../state/garden
+import ../words
 import ./dial { Dial, place_of, points, wall_of }
 
 pub view Workbench(on.close) {
   var draft = garden.design
+  var barren_shape: Shape? = none
+
+  fn finish() {
+    design = copy @draft
+    if design.shape != garden.design.shape and not garden.can_grow(design.shape, 1) {
+      @barren_shape = design.shape
+    } else if await grow(design) {
+      await on.close()
+    }
+  }
 
   // A stray click outside an AlertDialog doesn't throw the draft away.
   <AlertDialog class="workbench" aria-label="Shape my mold" on.close={on.close()}>
     <header>
       <h2>"Shape my mold"</h2>
       <p>"Drag a handle along its spoke, or reach it by Tab and use the arrow keys."</p>
+      if @barren_shape == @draft.shape {
+        <div class="alert warning" role="alert">{words.barren_shape}</div>
+      }
     </header>
     <Dial shape={edit @draft.shape}/>
     <div class="twist">
@@ -51,13 +65,7 @@ pub view Workbench(on.close) {
     </fieldset>
     <footer>
       <button type="button" on.click={on.close()}>"Cancel"</button>
-      <button
-        type="button"
-        class="primary"
-        on.click={if await grow(copy @draft) { await on.close() }}
-      >
-        "Grow it"
-      </button>
+      <button type="button" class="primary" on.click={await finish()}>"Grow it"</button>
     </footer>
   </AlertDialog>
 }
