@@ -18,10 +18,17 @@ pub data Plot { number: Number = 1, pinned: List<Knife> = [], design: Design? = 
 Plot is Json
 
 pub fn Plot.fresh(mold: Mold) -> Plot {
+  claim result.number == 1 and result.pinned.is_empty()
+  claim if mold == :mine { result.design == starting_design }
+
   if mold == :mine { Plot { design: starting_design } } else { Plot {} }
 }
 
-pub fn Plot.shape(self) -> Shape { @design?.shape else starting_shape }
+pub fn Plot.shape(self) -> Shape {
+  claim if @design is some(design) { result == design.shape }
+
+  @design?.shape else starting_shape
+}
 
 pub fn Plot.next_number(self) -> Number { @number % last_number + 1 }
 
