@@ -1,12 +1,12 @@
 # Through the Square Melon
 
-Pick a mold and watch a watermelon swell into it. Then glide a knife through the fruit at any angle, seeing one slice at a time, and pin what you find: 105 seeds, three chambers, and a tunnel that winds from the rind to a grub.
+Pick a mold, or shape your own, and watch a watermelon swell into it. Then glide a knife through the fruit at any angle, seeing one slice at a time, and pin what you find: 105 seeds, three chambers, and a tunnel that winds from the rind to a grub.
 
 It's a web page written in Stet, and **Stet's pages are experimental.** This one has been tried only in Chromium.
 
     stet run --watch       # serves it at http://127.0.0.1:8080
     stet test              # runs the tests, which need Chromium
-    stet test --scripts    # also grows every melon as JavaScript and as Wasm
+    stet test --scripts    # also grows the melons as JavaScript and as Wasm, and tries one that fails
     stet prove             # proves the claims
 
 ## How to use it
@@ -43,14 +43,15 @@ The eighth mold, Mine, has the shape that you give it. "Shape my mold" opens the
 - Twelve handles stand like a clock's hours in the first cut, each from 80 to 120 mm out, in steps of 5. Drag one, or reach it by Tab: Up and Right move it out, and Down and Left move it in. The wall curves through them all, and between two it's never nearer or farther than they are.
 - The mold is 160 mm from front to back, with edges rounded like Box's. A twist, from -90° to 90° in steps of 15, turns the outline evenly over that depth. A positive one turns it clockwise as the knife is pushed in, and the first cut is always as drawn.
 - The flesh is red, yellow or orange. Mine starts with every handle at 100, no twist and red flesh.
-- "Cancel" or Escape changes nothing. "Grow it" chooses Mine. If a handle or the twist has changed, melon no. 1 grows in the new shape with no pins, and if there are pins to lose, it asks first. Otherwise Mine keeps its melon and pins, in the color that was chosen.
+- "Cancel" or Escape changes nothing. "Grow it" chooses Mine. If a handle or the twist has changed, melon no. 1 grows in the new shape with no pins, and if there are pins to lose, it asks first. Otherwise Mine keeps its melon and pins, in the color that was chosen, and the knife stays where it is. The draft is compared with Mine as it is by then, which another tab may have changed.
 - "New melon" keeps the shape and the color. A shape and a number are the same melon for good.
-- If a melon can't be grown by the rules, the page says so, shows no fruit for it, and changes nothing that's saved.
+- If a melon can't be grown by the rules, the page says so, shows no fruit for it, and changes nothing that's saved. "Grow it" and "New melon" then keep the melon that she has.
 - The shape and color are saved in Mine's entry, and tabs share them. A pin made in one shape never turns up in another. An entry whose shape is missing, off the limits or steps, or without twelve handles is damaged.
+- A tab that still runs the page from before Mine doesn't know of shapes, and loses Mine when it saves. The sentence names that loss, unless Mine was the last mold chosen. The earlier text is kept under "plots.replaced" or "plots.unread".
 
 ## The rules that it keeps
 
-The proofs are about spots on a grid of hundredths of a millimeter, and about calls that return without a panic. They stop at state/ and views/, which are only tested. There are only 693 ripe melons, so where a test covers "every melon", it grows them all.
+The proofs are about spots on a grid of hundredths of a millimeter, and about calls that return without a panic. They stop at state/ and views/, which are only tested. Where a test covers "every melon", it grows all 693 of the first seven molds, and Mine's 99 in its starting shape. Mine has over three trillion other shapes, so those are only sampled.
 
 **Any two slices agree wherever they cross.**
 - Proved: in the bytes that the engine draws for a slice, every pixel has the color of the spot under it, in the melon that was asked for. That color doesn't depend on the cut, so two pixels on the same spot match, at any angles and sizes.
@@ -67,15 +68,20 @@ The proofs are about spots on a grid of hundredths of a millimeter, and about ca
 **The tunnel goes through flesh, round every seed, and unbroken from the rind to the grub.** It's a string of overlapping balls. A random search proposes routes, and the rule is checked at run time on each melon that's grown.
 - Proved: a ripe melon's tunnel has passed that check. Its first ball is centered in the air, each ball holds the center of the one before, and the first 16 go ever deeper. The last ball, and no other, is big enough for a den. No spot of the tunnel is in a seed, and nothing solid blocks it.
 - Proved, supposing one thing: no spot of it is in a chamber, none after the first 6 balls is in the air, and none after the first 16 is in the rind. All of the last ball is the den.
-- The thing supposed is `rooms_are_clear`: that the program never overestimates how far a spot is from a chamber, the rind or the skin. It rests on a measured limit on how much each mold squeezes its fruit. Both are only tested, at many thousands of points in each mold.
-- Only tested, in every melon: that the search finds a route, that a walk down it meets air, tunnel and den in that order, that it never runs into itself, and that the grub is painted in its den. A second look at each ball's wall, which doesn't use that estimate, finds it in the right layers.
+- The thing supposed is `rooms_are_clear`: that the program never overestimates how far a spot is from a chamber, the rind or the skin. It rests on a measured limit on how much each mold squeezes its fruit. Both are only tested, at many thousands of points in each mold. For Mine, the limit is tested on each of the 6,561 curves that its wall can take between two handles, at the most twist.
+- Only tested, in every melon and in 189 of Mine's other shapes and numbers: that the search finds a route, that a walk down it meets air, tunnel and den in that order, that it never runs into itself, and that the grub is painted in its den. A second look at each ball's wall, which doesn't use that estimate, finds it in the right layers.
 
-**Every seed lies wholly in the flesh.** This is only tested. In every melon, each seed is wrapped in balls that get the same check as the tunnel's. That those hold all of the seed is sampled, and so are the seeds of a fruit that's still swelling.
+**Every seed lies wholly in the flesh.**
+- Checked at run time on each melon that's grown, and proved of any that passes: it has 105 seeds, and in Mine, supposing `rooms_are_clear`, the whole ball that holds each seed is in the flesh.
+- Only tested, in the other molds: in every melon, each seed is wrapped in balls that get the same check as the tunnel's. That those hold all of the seed is sampled, and so are the seeds of a fruit that's still swelling.
 
-**A mold and a number are the same melon for good, in the picture and under the pins.**
-- Proved: saving a pin adds just that pin, and pulling one removes just the last pin with that very cut. A new melon starts with no pins. None of these touches another mold's melon or pins, or a melon that has replaced the one that the visitor saw. A melon isn't replaced if its pins have changed since she saw them.
+**Every shape grows.** This is only tested. A sweep by hand grew 16,000 melons in random shapes, most of them steep or cramped, and each kept every rule that's tested in "every melon" for its tunnel and hints. In Chromium on a desk, three of the hardest shapes began to swell within a third of a second. Since no melon is known to fail, what the page does about one is tested on a copy in which some are made to. The wall's curve, the depth and the twist are only tested too.
+
+**A mold, its shape and a number are the same melon for good, in the picture and under the pins.**
+- Proved: saving a pin adds just that pin, and pulling one removes just the last pin with that very cut. A new melon starts with no pins. None of these touches another mold's melon or pins, or a melon whose number or shape isn't the one that the visitor saw. A melon isn't replaced if its pins have changed since she saw them.
+- Proved: a new shape starts at no. 1 with no pins, a new color alone keeps the melon and its pins, and pinning, pulling and replanting change neither. A save isn't read as it stands if Mine's entry has no shape.
 - Only tested: that the page passes on what she saw, and asks before it replaces a melon that has pins.
-- Only tested: that every melon's seeds and tunnel match a recorded fingerprint, as do the finds at a lattice of points in each mold's first melon. That runs as native code, and in Node as JavaScript, which grows the pins' melon, and as Wasm, which grows the picture's. Three melons are compared on the page too. A pin's place is saved exactly, and a save from the first version still loads.
+- Only tested: that every melon's seeds and tunnel match a recorded fingerprint, as do those of 60 of Mine's other shapes, and the finds at a lattice of points in each mold's first melon. That runs as native code, and in Node as JavaScript, which grows the pins' melon, and as Wasm, which grows the picture's. Three melons are compared on the page too. A pin's place is saved exactly, and a save from the first version still loads.
 
 **Damage to one mold's entry costs no other mold, and no mold is lost without a word.**
 - Proved, once each entry has been sorted as readable, damaged or absent: a readable one is kept exactly, any other mold starts at no. 1 with no pins, and the lost molds are just the damaged ones and those that were already listed. Pinning, pulling and replanting leave that list alone, and dismissing takes off only the molds that the visitor saw there.
@@ -83,15 +89,15 @@ The proofs are about spots on a grid of hundredths of a millimeter, and about ca
 
 **A picture at rest is sharp, and shows the cut that the knife is in.** This is only tested. A picture is rough only while the fruit swells or the cut changes, so a pin or a move of the crosshair leaves it alone. It sharpens again when the window is resized or zoomed, up to 1,600 pixels across. A test's tab can't zoom by a pinch or lose its workers, so those two were only tried by hand.
 
-How the fruit swells and bends, the marks over the pictures, the camera outside, the keys and the gestures are only tested. Other keyboard layouts are tested as events, and not on the page.
+How the fruit swells and bends, the marks over the pictures, the camera outside, the workbench, the keys and the gestures are only tested. Other keyboard layouts are tested as events, and not on the page.
 
 ## The code, in site/src
 
-- fruit/ grows a melon, and knows nothing of slices. Start with form.stet, which bends one round plan to fit any mold.
+- fruit/ grows a melon, and knows nothing of slices. Start with form.stet, which bends one round plan to fit any mold. shape.stet has Mine's wall.
 - paint/ colors it, and engine.stet runs that as Wasm.
 - knife.stet, pins.stet, hints.stet, plots.stet and salvage.stet have the other rules, and words.stet has what the page says.
 - state/ has the page's state, and views/ has its markup.
 
-A melon is saved as its mold and number, and a pin as its place. So a change to how melons grow would move the seeds and the tunnel away from saved pins, and fingerprints.tests fails on one.
+A melon is saved as its mold and number, with a shape for Mine, and a pin as its place. So a change to how melons grow would move the seeds and the tunnel away from saved pins, and fingerprints.tests fails on one.
 
-The page uses Stet's look, icons, dialog, shortcuts and extra/gestures. It leaves out extra/zoomable, since a drag and a pinch have to move the knife. It leaves out toasts, since every pin gets a remark, and those would pile up, and since the news of a lost mold has to outlast a reload.
+The page uses Stet's look, icons, dialog, shortcuts and extra/gestures. It leaves out extra/zoomable, since a drag and a pinch have to move the knife. The workbench's handles leave out extra/gestures, since each follows just one pointer, and has no tap to tell from a drag. It leaves out toasts, since every pin gets a remark, and those would pile up, and since the news of a lost mold has to outlast a reload.
