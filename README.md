@@ -75,7 +75,7 @@ The proofs are about spots on a grid of hundredths of a millimeter, and about ca
 - Checked at run time on each melon that's grown, and proved of any that passes: it has 105 seeds, and in Mine, supposing `rooms_are_clear`, the whole ball that holds each seed is in the flesh.
 - Only tested, in the other molds: in every melon, each seed is wrapped in balls that get the same check as the tunnel's. That those hold all of the seed is sampled, and so are the seeds of a fruit that's still swelling.
 
-**Every shape grows.** This is only tested. A sweep by hand grew 16,000 melons in random shapes, most of them steep or cramped, and each kept every rule that's tested in "every melon" for its tunnel and hints. In Chromium on a desk, three of the hardest shapes began to swell within a third of a second. Since no melon is known to fail, what the page does about one is tested on a copy in which some are made to. The wall's curve, the depth and the twist are only tested too.
+**Every shape grows.** This is only tested. A sweep by hand grew 40,000 melons in random shapes, most of them steep or cramped, and each kept every rule that's tested in "every melon" for its tunnel and hints. In Chromium on a desk, three of the hardest shapes began to swell within a third of a second. Since no melon is known to fail, what the page does about one is tested on a copy in which some are made to. The wall's curve, the depth and the twist are only tested too.
 
 **A mold, its shape and a number are the same melon for good, in the picture and under the pins.**
 - Proved: saving a pin adds just that pin, and pulling one removes just the last pin with that very cut. A new melon starts with no pins. None of these touches another mold's melon or pins, or a melon whose number or shape isn't the one that the visitor saw. A melon isn't replaced if its pins have changed since she saw them.
