@@ -32,7 +32,7 @@ The hunt is over when the grub and all eight stretches of its tunnel have a pin,
 
 Once the hunt is over, nothing is drawn over the den in either picture while the knife lays it open. It wears a ring. In the slice, the grub's pin stands on that ring, and the crosshair spreads its arms round it.
 
-Each mold has 99 melons, and the browser keeps each mold's melon and pins until you ask for a new one. Its tabs share them. A browser that's killed may lose its last minute of pins, and two tabs that save at the same instant may lose one change.
+Each mold has 99 melons, and the browser keeps each mold's melon and pins until you ask for a new one, or open a link to another. Its tabs share them. A browser that's killed may lose its last minute of pins, and two tabs that save at the same instant may lose one change.
 
 If the save is damaged, each mold whose own entry can be read keeps its melon and pins, and any other starts at no. 1. A last choice of mold that can't be read opens Box. A sentence names the molds that were lost, and stays, across reloads and tabs, until it's dismissed. If the save is no longer JSON, as when it's cut short, there's no telling which molds it had, so the sentence names all that weren't found. The damaged text is kept under "plots.unread" before anything is written over it, and any later ones under "plots.unread.2" and so on. Damage that leaves a readable save isn't noticed, such as a changed digit, a misspelled name, or null for a list.
 
@@ -48,6 +48,17 @@ The eighth mold, Mine, has the shape that you give it. "Shape my mold" opens the
 - If a melon can't be grown by the rules, the page says so, shows no fruit for it, and changes nothing that's saved. "Grow it" and "New melon" then keep the melon that she has.
 - The shape and color are saved in Mine's entry, and tabs share them. A pin made in one shape never turns up in another. An entry whose shape is missing, off the limits or steps, or without twelve handles is damaged.
 - A tab that still runs the page from before Mine doesn't know of shapes, and loses Mine when it saves. The sentence names that loss, unless Mine was the last mold chosen. The earlier text is kept under "plots.replaced" or "plots.unread".
+
+## Sending a melon to a friend
+
+"Copy link" copies the page's address, ending in `?mold=star&no=12` for Star melon no. 12. Mine's goes on with `&handles=`, `&twist=` and `&flesh=`, and its twelve handles go clockwise from 12 o'clock, with commas between. A link names the melon alone, and not her pins or her cut. If the browser refuses to copy, a dialog shows the link for her to select.
+
+- Opening a link chooses its mold, and its melon swells in at the first cut. It's then that mold's melon, saved like any other. Mine takes the link's shape and color.
+- If the mold has another melon with pins in it, the page asks first, as "New melon" does. "Keep this one" or Escape opens the page as usual, and changes nothing that's saved. A melon with no pins is replaced without asking, and Mine's shape with it.
+- If the mold already has that very melon, its pins stay, and Mine only takes the link's color.
+- The parts may come in any order, and any that the mold has no use for are ignored. Of two with the same name, the first counts. An address without `mold` is an ordinary visit, and is left as it is.
+- If a part that's needed is missing, unknown, or off its limits or steps, the page opens as usual, and says "That link doesn't name a melon." until that's dismissed. It does likewise for a melon that can't be grown by the rules. Neither changes anything that's saved.
+- Whatever came of a link, everything from the `?` on is then taken out of the address, so a reload is an ordinary visit.
 
 ## The rules that it keeps
 
