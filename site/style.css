@@ -44,6 +44,8 @@ button:not(.primary, .danger, .plain, :disabled):hover { background: var(--line)
 dialog { background: var(--night); border: 1px solid var(--line); color: var(--cream) }
 kbd kbd { background: var(--line); color: var(--cream); font-size: 0.9rem }
 
+.toast { background: var(--leaf); border-color: var(--line); color: var(--cream) }
+
 .loss { display: flex; align-items: center; justify-content: space-between; gap: 0.75rem }
 main > header .loss p { color: var(--cream) }
 .loss button { flex: none }
@@ -97,7 +99,11 @@ main > header .loss p { color: var(--cream) }
 
 /* The board */
 
-.specimen { color: var(--sage); font-size: 1.05rem; font-style: italic; font-weight: 400; letter-spacing: 0.02em }
+.caption { display: flex; align-items: center; gap: 0.9rem }
+.caption > button { min-height: 1.875rem; box-shadow: inset 0 0 0 1px var(--line) }
+.caption > button svg { color: var(--rind) }
+.specimen { margin: 0; color: var(--sage); font-size: 1.05rem; font-style: italic; font-weight: 400; letter-spacing: 0.02em }
+.uncopied textarea { word-break: break-all; resize: none }
 
 .board {
   position: relative;
@@ -207,6 +213,7 @@ main > header .loss p { color: var(--cream) }
   .knife { grid-template-columns: 6.5rem minmax(0, 1fr); gap: 0.6rem; align-items: center }
   .tools, .guide { grid-column: 1 / -1 }
   .tools { order: 1 }
+  .toasts { --toasts-inset: 0.5rem 0.75rem auto 0.75rem; width: auto }
 }
 
 @media (prefers-reduced-motion: reduce) {

@@ -1,6 +1,7 @@
 import icons { Icon }
 import site
 import widgets/dialog
+import widgets/toasts
 import ./knife { Knife }
 import ./paint/flesh { plain_flesh_color }
 import ./state/garden
@@ -10,11 +11,14 @@ import ./views/board { Board }
 import ./views/cutaway { Cutaway }
 import ./views/finds { Finds }
 import ./views/guide { Guide }
+import ./views/links { BrowserCopier, Copier }
 import ./views/loss { Loss }
 import ./views/molds { Molds }
 import ./views/sliders { Sliders }
 
 const config = site.Config { base: "./", wasm: ["site/src/engine"] }
+
+with Copier = BrowserCopier {}
 
 view Page() {
   live melon = plain_flesh_color(garden.flesh).channels()
@@ -46,5 +50,6 @@ view Page() {
     </section>
     <Finds/>
     <dialog.ConfirmDialog/>
+    <toasts.ToastList/>
   </main>
 }

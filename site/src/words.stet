@@ -12,6 +12,9 @@ pub const barren = "This melon can't be grown by the rules. Try a new melon, or 
 pub const barren_next = "The next melon can't be grown by the rules, so nothing has changed."
 pub const barren_shape = "This shape's melon can't be grown by the rules, so nothing has changed."
 
+pub const link_copied = "Link copied."
+pub const link_not_copied = "This browser wouldn't copy the link, so here it is to copy by hand."
+
 pub fn name_of(find: Find) -> Text {
   match find {
     :seed(id) => "seed {id + 1}"

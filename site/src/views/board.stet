@@ -4,11 +4,15 @@ import ../state/hand
 import ../state/hunt
 import ../words
 import ./grip { Grip }
+import ./links { CopyLink }
 import ./marks { Marks }
 import ./picture { Picture }
 
 pub view Board() {
-  <h2 class="specimen">"{garden.chosen.label} melon no. {garden.plot.number}"</h2>
+  <div class="caption">
+    <h2 class="specimen">"{garden.chosen.label} melon no. {garden.plot.number}"</h2>
+    <CopyLink/>
+  </div>
   <Grip class="board" on.tap={hunt.pin_at(value.0, value.1)}>
     if not garden.is_barren {
       <Picture
