@@ -12,11 +12,11 @@ pub fn open_ripe() -> BrowserTab {
 }
 
 // This asks for less motion, so each melon is ripe at once.
-pub fn open_saved(save: Str?) -> BrowserTab {
+pub fn open_saved(save: Str?, at: Str = "/") -> BrowserTab {
   tab = open_blank_tab()
   tab.set_reduced_motion(true)
   tab.store(:local, "plots", save)
-  tab.visit("/")
+  tab.visit(at)
   tab
 }
 

@@ -13,6 +13,8 @@ pub fn Link.to(mold: Mold, plot: Plot) -> Link {
   Link { mold, number: plot.number, design: some(plot.design else panic("Mine has no design")) }
 }
 
+pub fn Link.plot(self) -> Plot { Plot { number: @number, design: @design } }
+
 pub fn Link.query(self) -> Text {
   melon = "mold={@mold.name}&no={@number}"
   Design { shape, flesh } = @design else return melon

@@ -135,6 +135,30 @@ pub fn Plots.redesign(edit self, seen: Plot, design: Design) {
   }
 }
 
+// Gives a mold the melon that `wanted` has, in its color.
+pub fn Plots.plant(edit self, mold: Mold, seen: Plot, wanted: Plot) {
+  spec was = old @plot(mold)
+  claim changes_only(mold, old self, self)
+  claim if was.number == wanted.number and was.shape() == wanted.shape() {
+    identical(@plot(mold), Plot { ..wanted, pinned: was.pinned })
+  } else if seen == was {
+    identical(@plot(mold), Plot { ..wanted, pinned: [] })
+  } else {
+    identical(self, old self)
+  }
+
+  // No pin is carried into another melon, and none goes that the visitor hadn't seen.
+  claim @plot(mold).pinned.is_empty()
+    or (@plot(mold).number == was.number and @plot(mold).shape() == was.shape())
+  claim identical(@plot(mold).pinned, was.pinned) or seen.pinned == was.pinned
+
+  if @plot(mold).has_melon_of(wanted) {
+    @by_mold.get_or_insert(mold.name, Plot.fresh(mold)).design = wanted.design
+  } else if @plot(mold) == seen {
+    @by_mold[mold.name] = Plot { ..wanted, pinned: [] }
+  }
+}
+
 pub fn Plots.dismiss_loss(edit self, seen: [Mold]) {
   claim identical(self, Plots { ..old self, lost: @lost })
   claim every mold: Mold {

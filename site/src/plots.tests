@@ -1,7 +1,15 @@
 import ./fruit/samples { cat }
 
 type Tab = Int where 0 <= it <= 2
-type Step = hear | pin | pull | replant | redesign(is_cat: Bool, is_twisted: Bool, flesh: Flesh)
+type Early = Int where 1 <= it <= 3
+
+type Step =
+  | hear
+  | pin
+  | pull
+  | replant
+  | redesign(is_cat: Bool, is_twisted: Bool, flesh: Flesh)
+  | plant(number: Early, is_cat: Bool, flesh: Flesh)
 
 // Each pin's angles record the melon that its tab was showing.
 fn pin_in(plot: Plot) -> Knife {
@@ -23,6 +31,10 @@ test "whatever tabs do that haven't heard from each other, a pin stays with its 
         outline = if is_cat { cat } else { starting_shape }
         shape = Shape { ..outline, twist_degrees: if is_twisted { 15 } else { 0 } }
         plots.redesign(seen, Design { shape, flesh })
+      }
+      :plant(number, is_cat, flesh) => {
+        shape = if is_cat { cat } else { starting_shape }
+        plots.plant(:mine, seen, Plot { number, design: Design { shape, flesh } })
       }
     }
 

@@ -14,6 +14,8 @@ pub const barren_shape = "This shape's melon can't be grown by the rules, so not
 
 pub const link_copied = "Link copied."
 pub const link_not_copied = "This browser wouldn't copy the link, so here it is to copy by hand."
+pub const bad_link = "That link doesn't name a melon."
+pub const barren_link = "That link's melon can't be grown by the rules, so nothing has changed."
 
 pub fn name_of(find: Find) -> Text {
   match find {

@@ -36,6 +36,15 @@ test "a shape or a next melon that can't be grown is refused, and nothing is los
   expect tab.stored(:local, "plots") == save and counts(tab)[1] == "1 of 3"
 }
 
+test "a link to a melon that can't be grown is refused, and nothing is lost" {
+  set_time_limit(3m)
+  rest = each("no=3&twist=0", "no=1&twist=45")
+  tab = open_saved(save, at: "/?mold=mine&handles={["100"; 12].join(",")}&flesh=red&{rest}")
+  expect tab.is_visible("That link's melon can't be grown by the rules, so nothing has changed.")
+  expect tab.is_visible("Mine melon no. 2") and counts(tab)[1] == "1 of 3"
+  expect tab.stored(:local, "plots") == save and tab.address() == "/"
+}
+
 test "a saved melon that can't be grown shows no fruit and keeps its pins, until she replaces it" {
   set_time_limit(3m)
   barren = save.replace(`"number":2`, `"number":3`)

@@ -42,6 +42,8 @@ pub live is_barren = @grown is none
 pub live recipe = Recipe { ..@ripe_recipe, form: Form { ..@ripe_recipe.form, ripeness: @ripeness } }
 pub live is_ripe = @ripeness >= 1.0 and not @is_barren
 
+pub fn plot_of(mold: Mold) -> Plot { @kept.plot(mold) }
+
 fn try_growing(wanted: Recipe) -> Melon? {
   some(wanted.grow()) catch _ { none }
 }
@@ -72,6 +74,8 @@ pub fn replant(seen: Plot) {
 }
 
 pub fn redesign(seen: Plot, wanted: Design) { change(it => it.redesign(seen, wanted)) }
+
+pub fn plant(mold: Mold, seen: Plot, wanted: Plot) { change(it => it.plant(mold, seen, wanted)) }
 
 pub fn dismiss_loss() {
   seen = @lost

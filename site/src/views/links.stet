@@ -3,7 +3,7 @@ import browser
 import icons { Icon }
 import widgets/dialog { Dialog }
 import widgets/toasts
-import ../link { Link }
+import ../link { Link, is_link }
 import ../state/garden
 import ../words
 
@@ -43,6 +43,43 @@ pub view CopyLink() {
       <button type="button" on.click={@uncopied = none}>"Close"</button>
     </Dialog>
   }
+}
+
+task follow_address {
+  query = window.location.search.strip_prefix("?") else return
+  if not is_link(query) { return }
+  await follow(query)
+  window.history.replace_state(none, "", plain_address())
+}
+
+fn follow(query: Str) {
+  link = Link.read(query) else return warn(words.bad_link)
+  if link.design is some(design) and not garden.can_grow(design.shape, link.number) {
+    return warn(words.barren_link)
+  }
+
+  // This asks again if another tab has changed the pins meanwhile.
+  wanted = link.plot()
+  loop {
+    seen = garden.plot_of(link.mold)
+    if not (seen.has_melon_of(wanted) or seen.pinned.is_empty() or await is_sure(link)) { return }
+    garden.plant(link.mold, seen, wanted)
+    if Link.to(link.mold, garden.plot_of(link.mold)) == link { break }
+  }
+
+  garden.choose(link.mold)
+}
+
+// This stays until it's dismissed, since a link is often opened in a tab that's behind another.
+fn warn(text: Str) { toasts.show(text, kind: :warning, duration: 0s) }
+
+fn is_sure(link: Link) -> Bool {
+  await dialog.confirm(
+    "Grow {link.mold.label} melon no. {link.number} from this link?",
+    detail: "The melon that's in {link.mold.label} now will be gone, and so will its pins.",
+    accept: "Grow it",
+    decline: "Keep this one",
+  )
 }
 
 fn plain_address() -> Text { window.location.origin + window.location.pathname }

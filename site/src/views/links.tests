@@ -1,5 +1,5 @@
-import test_tabs { BrowserTab, css, open_blank_tab, open_tab }
-import ../helpers { click_slice, counts, open_saved, readings }
+import test_tabs { BrowserTab, TestColor, css, open_blank_tab, open_tab, wait }
+import ../helpers { click_slice, color_seen, counts, open_saved, readings, ripen, said }
 
 with test_tabs
 
@@ -89,4 +89,181 @@ test "on a phone, Copy link takes a tap or the keys, and leaves the slice and Pu
     expect box.y >= 0.0 and box.y + box.height <= 800.0
     expect not box.overlaps(tab.bounding_box(css(".toast")))
   }
+}
+
+const star_link = "/?mold=star&no=12"
+const bad_link = "That link doesn't name a melon."
+
+const star_pinned =
+  `{"last_chosen":"heart","by_mold":{"star":{"number":5,"pinned":[{"pivot":{"y":-22}}]}}}`
+
+fn melon_shown(tab: BrowserTab) -> Text { "{tab.texts(css(".specimen"))[0]}, {counts(tab)[1]}" }
+
+fn is_mouth_near(tab: BrowserTab, right: F64, up: F64) -> Bool {
+  transform = tab.attribute(css(".mouth"), "transform") else panic("there's no mouth")
+  [x, y] = transform[10..transform.size - 1].words().list().filter_map(word => word.to_float())
+    else panic("can't read {transform}")
+  (x - right).hypot(y + up) <= 1.0
+}
+
+test "a link's melon swells in, and is then its mold's melon like any other" {
+  set_time_limit(2m)
+  tab = open_tab(star_link)
+  tab.set_frame_rate(4)
+  expect melon_shown(tab) == "Star melon no. 12, 0 of 3" and tab.address() == "/"
+  expect said(tab) == "The melon is swelling into its mold…"
+  ripen()
+  expect counts(tab) == ["0 of 8", "0 of 3", "0 of 105"] and readings(tab) == ["0 mm", "0°", "0°"]
+  expect is_mouth_near(tab, 73.7, -48.5)
+  tab.click("Box")
+  expect melon_shown(tab) == "Box melon no. 1, 0 of 3"
+  tab.click("Star")
+  expect melon_shown(tab) == "Star melon no. 12, 0 of 3"
+  tab.click("New melon")
+  tab.reload()
+  expect melon_shown(tab) == "Star melon no. 13, 0 of 3"
+}
+
+test "Mine takes a link's shape and color, and gives the same link back" {
+  set_time_limit(2m)
+  tab = open_saved(none, at: cat_link)
+  for _ in 0..2 {
+    expect melon_shown(tab) == "Mine melon no. 2, 0 of 3" and color_seen(tab, 0.0, 45.0) == "yellow"
+    expect color_seen(tab, 0.0, 77.0) != "clear" and color_seen(tab, 58.0, 101.0) != "clear"
+    expect color_seen(tab, 0.0, 83.0) == "clear" and is_mouth_near(tab, 83.0, -50.2)
+    expect copy_link(tab) == cat_link
+    tab.reload()
+  }
+
+  tab.click("Shape my mold")
+  handles =
+    List.filled_by(12, hour => tab.attribute(css("#handle-{hour}"), "aria-valuenow") else "")
+  expect handles.join(",") == "80,120,100,100,100,100,100,100,100,100,100,120"
+  expect tab.texts(css(".degrees")) == ["-30°"] and tab.is_checked("Yellow")
+}
+
+fn sample_slice(tab: BrowserTab) -> List<TestColor> {
+  tab.type("Turn", "35")
+  tab.type("Push", "20")
+  wait(1s)
+  List.filled_by(49, i => tab.color_at(css("#slice"), F64(80 + i % 7 * 80), F64(80 + i / 7 * 80)))
+}
+
+test "a friend with a Mine of his own sees the very slice that she does" {
+  set_time_limit(3m)
+  hers = open_saved(cat_saved.replace("[80,120,100,", "[115,85,95,"))
+  his = open_tab(cat_link.replace("yellow", "orange"), browser: "friend")
+  his.set_frame_rate(4)
+  his.visit(copy_link(hers))
+  ripen()
+  expect sample_slice(his) == sample_slice(hers)
+}
+
+test "parts that the mold has no use for are ignored" {
+  set_time_limit(2m)
+  tab = open_saved(none, at: "/?ref=chat&no=99&twist=7&mold=globe#top")
+  expect melon_shown(tab) == "Globe melon no. 99, 0 of 3" and tab.address() == "/"
+  tab.click("New melon")
+  expect melon_shown(tab) == "Globe melon no. 1, 0 of 3"
+}
+
+test "an address without a mold is an ordinary visit" {
+  set_time_limit(2m)
+  address = each("/?ref=chat", "/?no=5")
+  tab = open_saved(none, at: address)
+  expect melon_shown(tab) == "Box melon no. 1, 0 of 3" and tab.count(css(".toast")) == 0
+  expect tab.address() == address and tab.stored(:local, "plots") is none
+}
+
+test "a link that doesn't name a melon says so, and changes nothing that's saved" {
+  set_time_limit(2m)
+  save = `{"last_chosen":"heart", "by_mold":{"heart":{"number":3}}}`
+  address = each(
+    "/?mold=star",
+    "/?mold=star&no=0",
+    "/?mold=star&no=100",
+    "/?mold=star&no=2.5",
+    "/?mold=cube&no=1",
+    "/?mold=mine&no=2",
+    cat_link.replace("=80,", "=83,"),
+    cat_link.replace("=80,", "="),
+    cat_link.replace("-30", "100"),
+    cat_link.replace("yellow", "blue"),
+  )
+
+  tab = open_saved(save, at: address)
+  wait(1m)
+  expect melon_shown(tab) == "Heart melon no. 3, 0 of 3" and tab.is_visible(bad_link)
+  expect tab.stored(:local, "plots") == save and tab.address() == "/"
+}
+
+test "a bad link leaves even a damaged save alone, and a good one keeps what's left of it" {
+  set_time_limit(2m)
+  save = `{"by_mold":{"box":{"number":2,"pinned":[{"pivot":{"y":-22}}]},"heart":{"number":0}}}`
+  tab = open_saved(save, at: "/?mold=star")
+  expect tab.is_visible(bad_link) and tab.stored_keys(:local) == ["plots"]
+  expect tab.stored(:local, "plots") == save
+  tab.visit(star_link)
+  expect melon_shown(tab) == "Star melon no. 12, 0 of 3" and not tab.is_visible(bad_link)
+  expect tab.has_text(css(".loss"), "Heart has") and tab.stored(:local, "plots.unread") == save
+  tab.click("Box")
+  expect melon_shown(tab) == "Box melon no. 2, 1 of 3"
+}
+
+test "a link asks before it costs pins, and declining or Escape changes nothing" {
+  set_time_limit(2m)
+  (save, address, before, after) = each(
+    (star_pinned, star_link, "Heart melon no. 1, 0 of 3", "Star melon no. 12, 0 of 3"),
+    (
+      cat_saved,
+      cat_link.replace("-30", "0"),
+      "Mine melon no. 2, 1 of 3",
+      "Mine melon no. 2, 0 of 3",
+    ),
+  )
+
+  tab = open_saved(save, at: address)
+  for is_by_key in [false, true] {
+    expect tab.has_text(css("dialog"), "Grow {after.cut(',').0} from this link?")
+    if is_by_key { tab.press("escape") } else { tab.click("Keep this one") }
+    expect melon_shown(tab) == before and tab.address() == "/"
+    expect tab.stored(:local, "plots") == save
+    tab.visit(address)
+  }
+
+  tab.click("Grow it")
+  expect melon_shown(tab) == after and tab.count(css(".dot")) == 0 and tab.address() == "/"
+  expect copy_link(tab) == address
+}
+
+test "a link to the melon that a mold already has keeps its pins, even in another color" {
+  set_time_limit(2m)
+  (save, address, shown) = each(
+    (star_pinned, "/?mold=star&no=5", "Star melon no. 5, 1 of 3"),
+    (cat_saved, cat_link.replace("yellow", "red"), "Mine melon no. 2, 1 of 3"),
+  )
+
+  tab = open_saved(save, at: address)
+  expect melon_shown(tab) == shown and copy_link(tab) == address
+}
+
+test "a link asks again about a pin that another tab made meanwhile, and both then show its melon" {
+  set_time_limit(2m)
+  other = open_saved(star_pinned)
+  other.click("Star")
+  tab = open_saved(other.stored(:local, "plots"), at: star_link)
+  click_slice(other, 22.0, 13.0)
+  tab.click("Grow it")
+  expect melon_shown(other) == "Star melon no. 5, 2 of 3"
+  tab.click("Grow it")
+  wait(1s)
+  for one in [tab, other] { expect melon_shown(one) == "Star melon no. 12, 0 of 3" }
+}
+
+test "a link opens even when nothing can be saved" {
+  set_time_limit(2m)
+  tab = open_saved(none)
+  tab.set_storage_full(true)
+  tab.visit(cat_link)
+  expect copy_link(tab) == cat_link and tab.has_text(css("body"), "couldn't be saved")
 }
