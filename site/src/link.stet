@@ -78,11 +78,7 @@ fn read_handles(text: Str) -> [Handle; hours]? {
   if parts.size != hours { return none }
 
   var handles = starting_shape.handles
-  for hour in 0..hours {
-    invariant every done in 0..hour { numbers[done] == handles[done] }
-
-    handles[hour] = try Handle.of(try parts[hour].to_int())
-  }
+  for hour in 0..hours { handles[hour] = try Handle.of(try parts[hour].to_int()) }
 
   handles
 }
@@ -104,16 +100,12 @@ proof fn a_query_has_its_parts(link: Link) {
       and value_in(query, "flesh") == design.flesh.name.bytes
   }
 
-  a_number_is_plain(link.number)
-  prove is_plain(link.mold.name) by { cases link.mold }
   a_pair_reads_back("mold", link.mold.name)
   up_to_mold = "mold=" + link.mold.name.bytes
   a_query_gains_a_pair(up_to_mold, "no", signed_decimal(link.number))
   up_to_no = up_to_mold + "&no=" + signed_decimal(link.number)
   if link.design is some(design) {
     handles_read_back(design.shape.handles)
-    a_number_is_plain(design.shape.twist_degrees)
-    prove is_plain(design.flesh.name) by { cases design.flesh }
     a_query_gains_a_pair(up_to_no, "handles", write_handles(design.shape.handles))
     up_to_handles = up_to_no + "&handles=" + write_handles(design.shape.handles).bytes
     a_query_gains_a_pair(up_to_handles, "twist", signed_decimal(design.shape.twist_degrees))

@@ -29,12 +29,10 @@ pub proof fn a_pair_reads_back(name: [u8], value: [u8]) {
     value_in(name + "=" + value, sought) == if sought == name { some(value) } else { none }
   }
 
+  // Decoding leaves both sides alone, and the pair is cut at its only `=`.
   plain_text_decodes_to_itself(name)
   plain_text_decodes_to_itself(value)
-  utf8_ascii(name)
-  utf8_ascii(value)
   cut_join(name, '=', value)
-  parts_one(name + "=" + value, '&')
 }
 
 pub proof fn a_query_gains_a_pair(query: [u8], name: [u8], value: [u8]) {
@@ -62,8 +60,5 @@ pub proof fn joined_parts_split(parts: [[u8]]) {
   require parts.size > 0, every part in parts { is_plain(part) and not part.has(',') }
   claim is_plain(parts.join(",")) and parts.join(",").parts(',') == parts
 
-  if parts.size > 1 {
-    joined_parts_split(parts[..parts.size - 1])
-    parts_join(parts[..parts.size - 1].join(","), ',', parts[parts.size - 1])
-  }
+  if parts.size > 1 { joined_parts_split(parts[..parts.size - 1]) }
 }
