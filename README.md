@@ -98,6 +98,11 @@ The proofs are about spots on a grid of hundredths of a millimeter, and about ca
 - Proved, once each entry has been sorted as readable, damaged or absent: a readable one is kept exactly, any other mold starts at no. 1 with no pins, and the lost molds are just the damaged ones and those that were already listed. Pinning, pulling and replanting leave that list alone, and dismissing takes off only the molds that the visitor saw there.
 - Only tested: finding and sorting the entries in a damaged text, which is tried with a save cut short at every length, and with a character added, changed or dropped at every place in an entry. So are the sentence, and the copy under "plots.unread".
 
+**A friend's link grows the very melon that it was copied from, and a bad link changes nothing.**
+- Proved: the text after the `?` reads back as the same mold and number, and for Mine the same handles, twist and color, in every shape. A text is read as a melon only if it spells out each of those, within its limits and steps.
+- Proved: planting a link's melon gives its mold that number, shape and color, and touches no other mold. The same melon keeps its pins, and any other starts with none. A melon isn't replaced if its pins have changed since she saw them.
+- Only tested: that the page copies the melon that it shows, plants the one that it read, asks first if there are pins to lose, saves nothing for a bad link or a "no", and clears the address. So are parts in another order, and those that are ignored. One slice is compared between two browsers. A refusal to copy is tested with a stand-in for the clipboard. A real one was tried by hand, as was a site that's served from a folder.
+
 **A picture at rest is sharp, and shows the cut that the knife is in.** This is only tested. A picture is rough only while the fruit swells or the cut changes, so a pin or a move of the crosshair leaves it alone. It sharpens again when the window is resized or zoomed, up to 1,600 pixels across. A test's tab can't zoom by a pinch or lose its workers, so those two were only tried by hand.
 
 How the fruit swells and bends, the marks over the pictures, the camera outside, the workbench, the keys and the gestures are only tested. Other keyboard layouts are tested as events, and not on the page.
@@ -106,9 +111,9 @@ How the fruit swells and bends, the marks over the pictures, the camera outside,
 
 - fruit/ grows a melon, and knows nothing of slices. Start with form.stet, which bends one round plan to fit any mold. shape.stet has Mine's wall.
 - paint/ colors it, and engine.stet runs that as Wasm.
-- knife.stet, pins.stet, hints.stet, plots.stet and salvage.stet have the other rules, and words.stet has what the page says.
+- knife.stet, pins.stet, hints.stet, plots.stet, salvage.stet and link.stet have the other rules, and words.stet has what the page says. queries.stet has lemmas for link.stet.
 - state/ has the page's state, and views/ has its markup.
 
-A melon is saved as its mold and number, with a shape for Mine, and a pin as its place. So a change to how melons grow would move the seeds and the tunnel away from saved pins, and fingerprints.tests fails on one.
+A melon is saved as its mold and number, with a shape for Mine, and a pin as its place. So a change to how melons grow would move the seeds and the tunnel away from saved pins, and change what old links show. fingerprints.tests fails on one.
 
-The page uses Stet's look, icons, dialog, shortcuts and extra/gestures. It leaves out extra/zoomable, since a drag and a pinch have to move the knife. The workbench's handles leave out extra/gestures, since each follows just one pointer, and has no tap to tell from a drag. It leaves out toasts, since every pin gets a remark, and those would pile up, and since the news of a lost mold has to outlast a reload.
+The page uses Stet's look, icons, dialog, toasts, shortcuts and extra/gestures. It leaves out extra/zoomable, since a drag and a pinch have to move the knife. The workbench's handles leave out extra/gestures, since each follows just one pointer, and has no tap to tell from a drag. Toasts are only for news of links, since every pin gets a remark, and those would pile up, and since the news of a lost mold has to outlast a reload.
