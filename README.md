@@ -43,7 +43,7 @@ The eighth mold, Mine, has the shape that you give it. "Shape my mold" opens the
 - Twelve handles stand like a clock's hours in the first cut, each from 80 to 120 mm out, in steps of 5. Drag one, or reach it by Tab: Up and Right move it out, and Down and Left move it in. The wall curves through them all, and between two it's never nearer or farther than they are.
 - The mold is 160 mm from front to back, with edges rounded like Box's. A twist, from -90° to 90° in steps of 15, turns the outline evenly over that depth. A positive one turns it clockwise as the knife is pushed in, and the first cut is always as drawn.
 - The flesh is red, yellow or orange. Mine starts with every handle at 100, no twist and red flesh.
-- "Cancel" or Escape changes nothing. "Grow it" chooses Mine. If a handle or the twist has changed, melon no. 1 grows in the new shape with no pins, and if there are pins to lose, it asks first. Otherwise Mine keeps its melon and pins, in the color that was chosen, and the knife stays where it is. The draft is compared with Mine as it is by then, which another tab may have changed.
+- "Cancel" or Escape changes nothing. "Grow it" chooses Mine. If a handle or the twist has changed, melon no. 1 grows in the new shape with no pins, and if there are pins to lose, it asks first. Otherwise Mine keeps its melon and pins, in the color that was chosen, and if Mine was already on the board, the knife stays where it is. The draft is compared with Mine as it is by then, which another tab may have changed.
 - "New melon" keeps the shape and the color. A shape and a number are the same melon for good.
 - If a melon can't be grown by the rules, the page says so, shows no fruit for it, and changes nothing that's saved. "Grow it" and "New melon" then keep the melon that she has.
 - The shape and color are saved in Mine's entry, and tabs share them. A pin made in one shape never turns up in another. An entry whose shape is missing, off the limits or steps, or without twelve handles is damaged.
@@ -62,46 +62,53 @@ The eighth mold, Mine, has the shape that you give it. "Shape my mold" opens the
 
 ## The rules that it keeps
 
-The proofs are about spots on a grid of hundredths of a millimeter, and about calls that return without a panic. They stop at state/ and views/, which are only tested. Where a test covers "every melon", it grows all 693 of the first seven molds, and Mine's 99 in its starting shape. Mine has over three trillion other shapes, so those are only sampled.
+The proofs are about spots, which are points on a grid of hundredths of a millimeter, and they say nothing of a step that crashes. They cover the rules, and not the page that uses them. So for every rule below, these are only tested:
+- That the page hands the rule the right melon, click and save, and shows its answer.
+- That the browser stores the save, reads it back exactly, and shares it between tabs.
+- That the picture and the pins have the same melon, since each grows its own copy.
+
+Where a test covers "every melon", it grows all 693 of the first seven molds, and Mine's 99 in its starting shape. Mine has over three trillion other shapes, so those are only sampled.
 
 **Any two slices agree wherever they cross.**
-- Proved: in the bytes that the engine draws for a slice, every pixel has the color of the spot under it, in the melon that was asked for. That color doesn't depend on the cut, so two pixels on the same spot match, at any angles and sizes.
-- Only tested: that the knife puts the right spot under each pixel, that the colors show what's there, that the bytes reach the canvas, and that the view from outside shows the same cut face.
+- Proved: every pixel that's worked out for a slice has the color of the spot under it, in the melon that was asked for. That color doesn't depend on the cut, so two pixels on the same spot match, at any angles and sizes.
+- Only tested: that the knife puts the right spot under each pixel, that the colors show what's there, that the pixels reach the screen, and that the view from outside shows the same cut face.
 
 **A seed that's pinned from several angles counts as one.**
 - Proved: no two seeds share a spot, and any spot in a seed is found to be that seed. Any number of saved pins in one seed make a count of one. The tally holds each pinned thing exactly once, and its count of seeds rises only for a seed that it didn't have.
 - Only tested: the figures on the page.
 
 **A pin is in the thing that it names, and the hunt ends with the trail.**
-- Proved: a pin is within the shape of the seed, chamber, stretch or den that it names, both when it's placed and when it's read back. Pins are read back in order, each with the cut that it was saved with. Aiming straight at a thing always finds it, right there. The hunt is over just when the den and each of the eight stretches hold a saved pin, and until then the next thing to find is the first without one.
+- Proved: a pin is within the shape of the seed, chamber, stretch or den that it names, both when it's placed and when it's read back. Saved pins come back in order, each with its own cut, but one that's in nothing is left out. Aiming straight at a thing always finds it, right there. The hunt is over just when the den and each of the eight stretches hold a saved pin, and until then the next thing to find is the first without one.
 - Only tested: the shapes of seeds and chambers, turning a click into a spot, that a near miss slides at most 3 mm and stays in the slice, that every pin but a repeat is saved, and that the hints lead to the end in every melon.
 
 **The tunnel goes through flesh, round every seed, and unbroken from the rind to the grub.** It's a string of overlapping balls. A random search proposes routes, and the rule is checked at run time on each melon that's grown.
 - Proved: a ripe melon's tunnel has passed that check. Its first ball is centered in the air, each ball holds the center of the one before, and the first 16 go ever deeper. The last ball, and no other, is big enough for a den. No spot of the tunnel is in a seed, and nothing solid blocks it.
-- Proved, supposing one thing: no spot of it is in a chamber, none after the first 6 balls is in the air, and none after the first 16 is in the rind. All of the last ball is the den.
-- The thing supposed is `rooms_are_clear`: that the program never overestimates how far a spot is from a chamber, the rind or the skin. It rests on a measured limit on how much each mold squeezes its fruit. Both are only tested, at many thousands of points in each mold. For Mine, the limit is tested on each of the 6,561 curves that its wall can take between two handles, at the most twist.
+- Proved, supposing that the distances are safe: no spot of it is in a chamber, none after the first 6 balls is in the air, and none after the first 16 is in the rind. All of the last ball is the den.
+- "The distances are safe" (`rooms_are_clear` in the code) means that the program never overestimates how far a spot is from a chamber, the rind or the skin. That rests on a measured limit on how much each mold squeezes its fruit. Both are only tested, at many thousands of points in each mold. For Mine, the limit is tested on each of the 6,561 curves that its wall can take between two handles, at the most twist.
 - Only tested, in every melon and in 189 of Mine's other shapes and numbers: that the search finds a route, that a walk down it meets air, tunnel and den in that order, that it never runs into itself, and that the grub is painted in its den. A second look at each ball's wall, which doesn't use that estimate, finds it in the right layers.
 
 **Every seed lies wholly in the flesh.**
-- Checked at run time on each melon that's grown, and proved of any that passes: it has 105 seeds, and in Mine, supposing `rooms_are_clear`, the whole ball that holds each seed is in the flesh.
+- Checked at run time on each ripe melon, and proved of any that passes: it has 105 seeds. In Mine, supposing that the distances are safe, all of each seed is in the flesh.
 - Only tested, in the other molds: in every melon, each seed is wrapped in balls that get the same check as the tunnel's. That those hold all of the seed is sampled, and so are the seeds of a fruit that's still swelling.
 
 **Every shape grows.** This is only tested. A sweep by hand grew 40,000 melons in random shapes, most of them steep or cramped, and each kept every rule that's tested in "every melon" for its tunnel and hints. In Chromium on a desk, three of the hardest shapes began to swell within a third of a second. Since no melon is known to fail, what the page does about one is tested on a copy in which some are made to. The wall's curve, the depth and the twist are only tested too.
 
-**A mold, its shape and a number are the same melon for good, in the picture and under the pins.**
-- Proved: saving a pin adds just that pin, and pulling one removes just the last pin with that very cut. A new melon starts with no pins. None of these touches another mold's melon or pins, or a melon whose number or shape isn't the one that the visitor saw. A melon isn't replaced if its pins have changed since she saw them.
-- Proved: a new shape starts at no. 1 with no pins, a new color alone keeps the melon and its pins, and pinning, pulling and replanting change neither. A save isn't read as it stands if Mine's entry has no shape.
-- Only tested: that the page passes on what she saw, and asks before it replaces a melon that has pins.
-- Only tested: that every melon's seeds and tunnel match a recorded fingerprint, as do those of 60 of Mine's other shapes, and the finds at a lattice of points in each mold's first melon. That runs as native code, and in Node as JavaScript, which grows the pins' melon, and as Wasm, which grows the picture's. Three melons are compared on the page too. A pin's place is saved exactly, and a save from the first version still loads.
+**A mold, its shape and a number are the same melon for good, in the picture and under the pins.** This is only tested. Every melon's seeds and tunnel match a recorded fingerprint, as do those of 60 of Mine's other shapes, and the finds at a lattice of points in each mold's first melon. That runs as native code, and in Node as JavaScript, which grows the pins' melon, and as Wasm, which grows the picture's. Three melons are compared on the page too.
 
-**Damage to one mold's entry costs no other mold, and no mold is lost without a word.**
-- Proved, once each entry has been sorted as readable, damaged or absent: a readable one is kept exactly, any other mold starts at no. 1 with no pins, and the lost molds are just the damaged ones and those that were already listed. Pinning, pulling and replanting leave that list alone, and dismissing takes off only the molds that the visitor saw there.
-- Only tested: finding and sorting the entries in a damaged text, which is tried with a save cut short at every length, and with a character added, changed or dropped at every place in an entry. So are the sentence, and the copy under "plots.unread".
+**Pins stay with their own melon, and none goes that the visitor hasn't seen.** The proofs take one change at a time, so they don't cover two tabs that save at the same instant.
+- Proved: saving a pin adds just that pin, and pulling one removes just the last pin with that very cut. Neither does anything if the mold no longer has the melon that she saw.
+- Proved: a new melon starts with no pins, and a new shape starts at no. 1 with none. Neither replaces a melon whose pins have changed since she saw them. A new color alone keeps the melon and its pins.
+- Proved: none of those touches another mold. Pinning, pulling and "New melon" keep Mine's shape and color. A save in which Mine's entry has no shape is never taken as sound.
+- Only tested: that the page asks before it replaces a melon that has pins, and that a save from the first version still loads.
+
+**Damage to one mold's entry costs no other mold, and no mold is lost without a word.** This covers only damage that makes the save unreadable. A misspelled name, or a tab from before Mine, can lose a hunt silently, as told above.
+- Proved, once each entry has been found to be readable, damaged or absent: a readable one is kept exactly, and any other mold starts at no. 1 with no pins. The list of lost molds has just the damaged ones, and those that were on it already. Playing on leaves that list alone, and "Dismiss" takes off only the molds that the visitor saw there.
+- Only tested: finding and sorting the entries in a damaged text, which is tried with a save cut short at every length, and with a character added, changed or dropped at every place in an entry. So are reading the earlier list of lost molds, the sentence, and the copy under "plots.unread".
 
 **A friend's link grows the very melon that it was copied from, and a bad link changes nothing.**
 - Proved: the text after the `?` reads back as the same mold and number, and for Mine the same handles, twist and color, in every shape. A text is read as a melon only if it spells out each of those, within its limits and steps.
-- Proved: planting a link's melon gives its mold that number, shape and color, and touches no other mold. The same melon keeps its pins, and any other starts with none. A melon isn't replaced if its pins have changed since she saw them.
-- Only tested: that the page copies the melon that it shows, plants the one that it read, asks first if there are pins to lose, saves nothing for a bad link or a "no", and clears the address. So are parts in another order, and those that are ignored. One slice is compared between two browsers. A refusal to copy is tested with a stand-in for the clipboard. A real one was tried by hand, as was a site that's served from a folder.
+- Proved: growing a link's melon gives its mold that number, shape and color, and touches no other mold. The same melon keeps its pins, and any other starts with none. A melon isn't replaced if its pins have changed since she saw them.
+- Only tested: that the same mold, shape and number grow the same fruit in the friend's browser, and that the page copies the melon that it shows, grows the one that it read, asks first if there are pins to lose, saves nothing for a bad link or a "no", and clears the address. So are parts in another order, and those that are ignored. One slice is compared between two visitors, both in Chromium. A refusal to copy is tested with a stand-in for the clipboard. A real one was tried by hand, as was a site that's served from a folder.
 
 **A picture at rest is sharp, and shows the cut that the knife is in.** This is only tested. A picture is rough only while the fruit swells or the cut changes, so a pin or a move of the crosshair leaves it alone. It sharpens again when the window is resized or zoomed, up to 1,600 pixels across. A test's tab can't zoom by a pinch or lose its workers, so those two were only tried by hand.
 
