@@ -12,8 +12,8 @@ pub fn open_ripe() -> BrowserTab {
 }
 
 // This asks for less motion, so each melon is ripe at once.
-pub fn open_saved(save: Str?, at: Str = "/") -> BrowserTab {
-  tab = open_blank_tab()
+pub fn open_saved(save: Str?, at: Str = "/", browser: Str = "tab") -> BrowserTab {
+  tab = open_blank_tab(browser: browser)
   tab.set_reduced_motion(true)
   tab.store(:local, "plots", save)
   tab.visit(at)

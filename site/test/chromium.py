@@ -1,12 +1,15 @@
 # Drives the built site in a real Chromium, for what a test's tabs can't show. Those run one at a
 # time, share one copy of the storage, and never lose their graphics.
-import functools, http.server, json, os, shutil, subprocess, tempfile, threading, time
+import contextlib, functools, http.server, json, os, shutil, subprocess, tempfile, threading, time
 
 
 class Handler(http.server.SimpleHTTPRequestHandler):
     def do_GET(self):
         if "/main-" in self.path:
             time.sleep(max(0, self.server.script_due - time.time()))
+        if self.path == "/stall":
+            self.server.is_stalled.set()
+            self.server.may_go_on.wait(60)
         super().do_GET()
 
     def log_message(self, *_):
@@ -18,6 +21,7 @@ class Browser:
         handler = functools.partial(Handler, directory=os.environ["SITE"])
         self.server = http.server.ThreadingHTTPServer(("127.0.0.1", 0), handler)
         self.server.script_due = 0
+        self.server.is_stalled, self.server.may_go_on = threading.Event(), threading.Event()
         threading.Thread(target=self.server.serve_forever, daemon=True).start()
 
         # Chromium takes commands on descriptor 3, and answers on 4. With less motion, a melon is
@@ -58,15 +62,19 @@ class Browser:
     def hold_back_script(self, seconds):
         self.server.script_due = time.time() + seconds
 
+    def url(self, path):
+        return f"http://127.0.0.1:{self.server.server_port}{path}"
+
     def open(self, path, behind=False):
-        url = f"http://127.0.0.1:{self.server.server_port}{path}"
-        return Tab(self, self.call("Target.createTarget", url=url, background=behind)["targetId"])
+        target = self.call("Target.createTarget", url=self.url(path), background=behind)
+        return Tab(self, target["targetId"])
 
 
 class Tab:
     def __init__(self, browser, target):
-        self.browser, self.target = browser, target
-        self.session = browser.call("Target.attachToTarget", targetId=target, flatten=True)["sessionId"]
+        self.browser = browser
+        attached = browser.call("Target.attachToTarget", targetId=target, flatten=True)
+        self.session = attached["sessionId"]
 
     def call(self, method, **params):
         return self.browser.call(method, self.session, **params)
@@ -78,8 +86,26 @@ class Tab:
     def texts(self, selector):
         return self.run(f"[...document.querySelectorAll('{selector}')].map(it => it.textContent)")
 
-    def close(self):
-        self.browser.call("Target.closeTarget", targetId=self.target)
+    # Loads a page that stays busy, from its first look at the save until the block has ended.
+    @contextlib.contextmanager
+    def stalled_at(self, path):
+        self.call("Page.enable")
+        self.call("Page.addScriptToEvaluateOnNewDocument", source="""{
+            const get = Storage.prototype.getItem
+            Storage.prototype.getItem = function (key) {
+              const text = get.call(this, key)
+              if (key != "plots") return text
+              Storage.prototype.getItem = get
+              const request = new XMLHttpRequest()
+              request.open("GET", "/stall", false)
+              request.send()
+              return text
+            }
+        }""")
+        self.call("Page.navigate", url=self.browser.url(path))
+        assert self.browser.server.is_stalled.wait(60), "the page never read its save"
+        yield
+        self.browser.server.may_go_on.set()
 
 
 def expect(look, wanted, seconds=30):

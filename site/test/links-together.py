@@ -64,12 +64,30 @@ def a_pin_outlasts_a_link(browser, seconds_later):
     assert entries(link)["mine"]["design"]["shape"] == {"handles": [120, 80] * 6, "twist_degrees": 90}
 
 
+def two_links_to_one_mold_agree(browser):
+    browser.hold_back_script(1)
+    tabs = [browser.open(f"/?mold=star&no={number}", behind=True) for number in [12, 40]]
+    settle(*tabs)
+    expect(lambda: shown(*tabs) in [["Star melon no. 12"] * 2, ["Star melon no. 40"] * 2], True)
+
+
+def a_link_asks_about_a_pin_made_while_it_loaded(browser):
+    box, link = open_ripe_box(browser), browser.open("/icon.svg", behind=True)
+    with link.stalled_at("/?mold=box&no=7"):
+        pin_chamber(box)
+        time.sleep(0.2)
+    expect(lambda: link.texts("dialog h2"), ["Grow Box melon no. 7 from this link?"])
+    assert saved(box) == saved(link) == {"box": (2, 1)}
+
+
 for check, *arguments in [
     (two_links_keep_both_melons, 0.1, 0),
     (two_links_keep_both_melons, 1, 3),
     (a_pin_outlasts_a_link, 0.05),
     (a_pin_outlasts_a_link, 0.2),
     (a_pin_outlasts_a_link, 0.4),
+    (two_links_to_one_mold_agree,),
+    (a_link_asks_about_a_pin_made_while_it_loaded,),
 ]:
     print(check.__name__, *arguments, flush=True)
     with Browser() as browser:
