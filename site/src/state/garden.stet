@@ -1,4 +1,5 @@
 // The melon that's on the table.
+import browser
 import storage
 import ../fruit/form { Form }
 import ../fruit/melon { Melon, Number, Recipe }
@@ -23,6 +24,7 @@ pub live lost = @kept.lost
 // Each tab has its own choice of mold.
 pub var chosen: Mold = @kept.last_chosen
 var ripeness = 0.0
+var is_swell_held = false
 
 pub live plot = @kept.plot(@chosen)
 pub live mine = @kept.plot(:mine)
@@ -75,7 +77,11 @@ pub fn replant(seen: Plot) {
 
 pub fn redesign(seen: Plot, wanted: Design) { change(it => it.redesign(seen, wanted)) }
 
-pub fn plant(mold: Mold, seen: Plot, wanted: Plot) { change(it => it.plant(mold, seen, wanted)) }
+// A link is followed as its page opens, while the visitor may still be at work in another tab.
+pub fn plant(mold: Mold, seen: Plot, wanted: Plot) {
+  await catch_up()
+  change(it => it.plant(mold, seen, wanted))
+}
 
 pub fn dismiss_loss() {
   seen = @lost
@@ -90,6 +96,26 @@ fn change(make_change: pure fn(edit Plots)) {
   @saved.change(make_change)
 }
 
+// A tab hears what others have saved only between its own tasks, and opening the page or growing a
+// melon is a long one. So this gives way until three turns in a row have been short.
+fn catch_up() {
+  // A swelling melon's frames would leave no turn short.
+  @is_swell_held = @ripeness < 1.0
+
+  // On a slow enough device, no turn is ever short.
+  var short_turns = 0
+  for _ in 0..50 {
+    start = Clock.monotonic()
+
+    // This is just to give way. A timer could take a second, in a tab that's behind another.
+    _ = await Files.read_text(File([""], "turn"))
+    short_turns = if Clock.monotonic() - start < 5ms { short_turns + 1 } else { 0 }
+    if short_turns == 3 { break }
+  }
+
+  @is_swell_held = false
+}
+
 fn read_again() {
   @saved.read_again()
   @salvaged = salvage_stored()
@@ -102,6 +128,7 @@ fn salvage_stored() -> Plots? {
 }
 
 task swell {
+  run while not @is_swell_held
   restart on @ripe_recipe
 
   @ripeness = 0.0

@@ -63,7 +63,7 @@ fn follow(query: Str) {
   loop {
     seen = garden.plot_of(link.mold)
     if not (seen.has_melon_of(wanted) or seen.pinned.is_empty() or await is_sure(link)) { return }
-    garden.plant(link.mold, seen, wanted)
+    await garden.plant(link.mold, seen, wanted)
     if Link.to(link.mold, garden.plot_of(link.mold)) == link { break }
   }
 
