@@ -6,7 +6,8 @@ It's a web page written in Stet, and **Stet's pages are experimental.** This one
 
     stet run --watch       # serves it at http://127.0.0.1:8080
     stet test              # runs the tests, which need Chromium
-    stet test --scripts    # also grows the melons as JavaScript and as Wasm, and tries one that fails
+    stet test --scripts    # also grows the melons as JavaScript and as Wasm, tries one that fails,
+                           # and drives real tabs, which needs Python
     stet prove             # proves the claims
 
 ## How to use it
@@ -32,7 +33,9 @@ The hunt is over when the grub and all eight stretches of its tunnel have a pin,
 
 Once the hunt is over, nothing is drawn over the den in either picture while the knife lays it open. It wears a ring. In the slice, the grub's pin stands on that ring, and the crosshair spreads its arms round it.
 
-Each mold has 99 melons, and the browser keeps each mold's melon and pins until you ask for a new one, or open a link to another. Its tabs share them. A browser that's killed may lose its last minute of pins, and two tabs that save at the same instant may lose one change.
+Each mold has 99 melons, and the browser keeps each mold's melon and pins until you ask for a new one, or open a link to another. Its tabs share them. A browser that's killed may lose its last minute of pins.
+
+A browser has no lock on its storage, so two tabs' saves can cross. Changes to different molds both stay: each entry is dated, and a tab that sees a change of the last minute undone puts it back. That takes a tab that saw the change to be still open. **Of two changes to the same mold within a few milliseconds, only the later stays.** For a click or a key, that gap stretches to as long as its tab has just been busy growing or drawing a melon, which is a few tenths of a second at most on a desk. A crossing save can also undo "Dismiss", or the last choice of mold.
 
 If the save is damaged, each mold whose own entry can be read keeps its melon and pins, and any other starts at no. 1. A last choice of mold that can't be read opens Box. A sentence names the molds that were lost, and stays, across reloads and tabs, until it's dismissed. If the save is no longer JSON, as when it's cut short, there's no telling which molds it had, so the sentence names all that weren't found. The damaged text is kept under "plots.unread" before anything is written over it, and any later ones under "plots.unread.2" and so on. Damage that leaves a readable save isn't noticed, such as a changed digit, a misspelled name, or null for a list.
 
@@ -56,6 +59,7 @@ The eighth mold, Mine, has the shape that you give it. "Shape my mold" opens the
 - Opening a link chooses its mold, and its melon swells in at the first cut. It's then that mold's melon, saved like any other. Mine takes the link's shape and color.
 - If the mold has another melon with pins in it, the page asks first, as "New melon" does. "Keep this one" or Escape opens the page as usual, and changes nothing that's saved. A melon with no pins is replaced without asking, and Mine's shape with it.
 - If the mold already has that very melon, its pins stay, and Mine only takes the link's color.
+- Links that load together each show their melon, and all are saved. Two links to the same mold leave one of the two melons, in both tabs. A link goes by what other tabs have saved while it loaded, so it keeps a pin that was made meanwhile, or asks about it.
 - The parts may come in any order, and any that the mold has no use for are ignored. Of two with the same name, the first counts. An address without `mold` is an ordinary visit, and is left as it is.
 - If a part that's needed is missing, unknown, or off its limits or steps, the page opens as usual, and says "That link doesn't name a melon." until that's dismissed. It does likewise for a melon that can't be grown by the rules. Neither changes anything that's saved.
 - Whatever came of a link, everything from the `?` on is then taken out of the address, so a reload is an ordinary visit.
@@ -95,10 +99,12 @@ Where a test covers "every melon", it grows all 693 of the first seven molds, an
 
 **A mold, its shape and a number are the same melon for good, in the picture and under the pins.** This is only tested. Every melon's seeds and tunnel match a recorded fingerprint, as do those of 60 of Mine's other shapes, and the finds at a lattice of points in each mold's first melon. That runs as native code, and in Node as JavaScript, which grows the pins' melon, and as Wasm, which grows the picture's. Three melons are compared on the page too.
 
-**Pins stay with their own melon, and none goes that the visitor hasn't seen.** The proofs take one change at a time, so they don't cover two tabs that save at the same instant.
+**Pins stay with their own melon, and none goes that the visitor hasn't seen.** The proofs take one change at a time, so they don't cover two changes to one mold that cross.
 - Proved: saving a pin adds just that pin, and pulling one removes just the last pin with that very cut. Neither does anything if the mold no longer has the melon that she saw.
 - Proved: a new melon starts with no pins, and a new shape starts at no. 1 with none. Neither replaces a melon whose pins have changed since she saw them. A new color alone keeps the melon and its pins.
 - Proved: none of those touches another mold. Pinning, pulling and "New melon" keep Mine's shape and color. A save in which Mine's entry has no shape is never taken as sound.
+- Proved: a change dates just the entries that it changes. Mending a crossed save puts back the entries that were found to be outdated, exactly, and leaves the others alone.
+- Only tested: finding which are outdated, that tabs whose saves cross end up with every change, and that a link hears other tabs before it saves. A script tries those last two in real tabs of Chromium.
 - Only tested: that the page asks before it replaces a melon that has pins, and that a save from the first version still loads.
 
 **Damage to one mold's entry costs no other mold, and no mold is lost without a word.** This covers only damage that makes the save unreadable. A misspelled name, or a tab from before Mine, can lose a hunt silently, as told above.
@@ -118,7 +124,7 @@ How the fruit swells and bends, the marks over the pictures, the camera outside,
 
 - fruit/ grows a melon, and knows nothing of slices. Start with form.stet, which bends one round plan to fit any mold. shape.stet has Mine's wall.
 - paint/ colors it, and engine.stet runs that as Wasm.
-- knife.stet, pins.stet, hints.stet, plots.stet, salvage.stet and link.stet have the other rules, and words.stet has what the page says. queries.stet has lemmas for link.stet.
+- knife.stet, pins.stet, hints.stet, plots.stet, crossing.stet, salvage.stet and link.stet have the other rules, and words.stet has what the page says. queries.stet has lemmas for link.stet.
 - state/ has the page's state, and views/ has its markup.
 
 A melon is saved as its mold and number, with a shape for Mine, and a pin as its place. So a change to how melons grow would move the seeds and the tunnel away from saved pins, and change what old links show. fingerprints.tests fails on one.

@@ -37,7 +37,13 @@ pub fn Plot.has_melon_of(self, other: Plot) -> Bool {
 }
 
 // `lost` has the molds that a damaged save has cost, until the visitor dismisses the news.
-pub data Plots { last_chosen: Mold = :box, by_mold: Map<Text, Plot> = Map(), lost: List<Mold> = [] }
+// `changed_at` has the dates of the entries, for crossing.stet.
+pub data Plots {
+  last_chosen: Mold = :box,
+  by_mold: Map<Text, Plot> = Map(),
+  lost: List<Mold> = [],
+  changed_at: Map<Text, Moment>? = none,
+}
 
 Plots is Json
 

@@ -1,6 +1,7 @@
 // The melon that's on the table.
 import browser
 import storage
+import ../crossing { date_changes, is_outdated, uncrossed }
 import ../fruit/form { Form }
 import ../fruit/melon { Melon, Number, Recipe }
 import ../fruit/mold { Mold }
@@ -17,9 +18,12 @@ live saved = storage.slot(save_key, Plots {}, from_text: read_save)
 
 // While the slot can't read its text, the page goes by what could be salvaged from that.
 var salvaged = salvage_stored()
-live other_tabs = storage.watch(save_key, on.outside_change: read_again())
+live other_tabs = storage.watch(save_key, on.outside_change: hear())
 live kept = @salvaged else @saved.value
 pub live lost = @kept.lost
+
+// The save as this tab last saw it.
+var known = @kept
 
 // Each tab has its own choice of mold.
 pub var chosen: Mold = @kept.last_chosen
@@ -93,7 +97,27 @@ fn change(make_change: pure fn(edit Plots)) {
 
   // The slot copies a damaged text to "plots.unread" before it writes over it.
   if @salvaged.take() is some(mended) { @saved.set(mended) }
-  @saved.change(make_change)
+  (last_seen, now) = (@known, Clock.now())
+  @saved.change(it => {
+    before = uncrossed(it, last_seen, now)
+    it = before
+    make_change(edit it)
+    date_changes(edit it, before, now)
+  })
+
+  @known = @kept
+}
+
+fn hear() {
+  read_again()
+  now = Clock.now()
+
+  // Any change puts back what a crossing save has undone.
+  if Mold.all.any(mold => is_outdated(@kept, @known, mold, now)) {
+    change(_ => {})
+  }
+
+  @known = @kept
 }
 
 // A tab hears what others have saved only between its own tasks, and opening the page or growing a
