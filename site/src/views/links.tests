@@ -1,5 +1,7 @@
+import json
 import test_tabs { BrowserTab, TestColor, css, open_blank_tab, open_tab, wait }
 import ../helpers { click_slice, color_seen, counts, open_saved, readings, ripen, said }
+import ../plots { Plots }
 
 with test_tabs
 
@@ -266,4 +268,82 @@ test "a link opens even when nothing can be saved" {
   tab.set_storage_full(true)
   tab.visit(cat_link)
   expect copy_link(tab) == cat_link and tab.has_text(css("body"), "couldn't be saved")
+}
+
+const spiky = "120,80,120,80,120,80,120,80,120,80,120,80"
+const spiky_link = "/?mold=mine&no=7&handles={spiky}&twist=90&flesh=red"
+const cat_ears = "90,120,100,100,95,90,90,90,95,100,100,120"
+const round = ["100"; 12].join(",")
+const shape_goes = "Your shape for Mine will be gone, and so will the melon that grew in it."
+const both_go = "Your shape for Mine will be gone, and so will its melon and its pins."
+const pins_go = "The melon that's in Mine now will be gone, and so will its pins."
+
+fn mine_saved(
+  number: Int,
+  handles: Str,
+  twist: Int = 0,
+  flesh: Str = "red",
+  pin: Str = "",
+) -> Text {
+  design = `{"shape":{"handles":[`
+    + handles
+    + `],"twist_degrees":`
+    + "{twist}"
+    + `},"flesh":"`
+    + flesh
+    + `"}`
+  `{"by_mold":{"mine":{"number":`
+    + "{number}"
+    + `,"pinned":[`
+    + pin
+    + `],"design":`
+    + design
+    + `}}}`
+}
+
+const chamber_pin = `{"pivot":{"y":-25}}`
+
+test "a link asks before it costs a shape that she drew, and names just what would go" {
+  set_time_limit(3m)
+  (save, warning) = each(
+    (mine_saved(3, cat_ears), shape_goes),
+    (mine_saved(1, round, twist: 15), shape_goes),
+    (mine_saved(3, cat_ears, pin: chamber_pin), both_go),
+    (mine_saved(5, round, pin: chamber_pin), pins_go),
+    (mine_saved(2, spiky, twist: 90, pin: chamber_pin), pins_go),
+  )
+
+  tab = open_saved(save, at: spiky_link)
+  for is_by_key in [false, true] {
+    expect tab.texts(css("dialog p")) == [warning]
+    if is_by_key { tab.press("escape") } else { tab.click("Keep this one") }
+    expect tab.stored(:local, "plots") == save and tab.address() == "/"
+    tab.visit(spiky_link)
+  }
+
+  tab.click("Grow it")
+  expect tab.count(css("dialog")) == 0 and copy_link(tab) == spiky_link
+}
+
+test "a link doesn't ask about the starting shape, or about a number or a color alone" {
+  set_time_limit(2m)
+  save =
+    each(mine_saved(5, round, flesh: "yellow"), mine_saved(2, spiky, twist: 90, flesh: "orange"))
+  tab = open_saved(save, at: spiky_link)
+  expect tab.count(css("dialog")) == 0 and copy_link(tab) == spiky_link
+}
+
+test "a link asks again about a shape that another tab drew while its question was open" {
+  set_time_limit(2m)
+  tab = open_saved(
+    each(mine_saved(3, cat_ears), mine_saved(3, round, pin: chamber_pin)),
+    at: spiky_link,
+  )
+  reshaped = mine_saved(1, cat_ears, twist: 30)
+  tab.store(:local, "plots", reshaped, is_heard: each(true, false))
+  tab.click("Grow it")
+  expect tab.texts(css("dialog p")) == [shape_goes]
+  tab.click("Keep this one")
+  expect json.decode<Plots>(tab.stored(:local, "plots") else "").by_mold
+    == json.decode<Plots>(reshaped).by_mold
 }
