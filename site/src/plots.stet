@@ -36,6 +36,13 @@ pub fn Plot.has_melon_of(self, other: Plot) -> Bool {
   @number == other.number and @shape() == other.shape()
 }
 
+// What the visitor would lose by a link, and so has to agree to.
+pub data Cost { pins: Bool, shape: Bool }
+
+pub fn Plot.cost_of(self, wanted: Plot) -> Cost {
+  Cost { pins: not @has_melon_of(wanted) and not @pinned.is_empty(), shape: false }
+}
+
 // `lost` has the molds that a damaged save has cost, until the visitor dismisses the news.
 // `changed_at` has the dates of the entries, for crossing.stet.
 pub data Plots {
@@ -158,11 +165,26 @@ pub fn Plots.plant(edit self, mold: Mold, seen: Plot, wanted: Plot) {
     or (@plot(mold).number == was.number and @plot(mold).shape() == was.shape())
   claim identical(@plot(mold).pinned, was.pinned) or seen.pinned == was.pinned
 
+  // Whatever goes, of her pins or a shape that she drew, is in the cost that she was shown. And if
+  // nothing has changed since, all that's in that cost does go.
+  spec cost = seen.cost_of(wanted)
+  claim if has_lost_pins(was, @plot(mold)) { cost.pins }
+  claim if has_lost_shape(was, @plot(mold)) { cost.shape and seen.shape() == was.shape() }
+  claim if seen == was {
+    cost.pins == has_lost_pins(was, @plot(mold)) and cost.shape == has_lost_shape(was, @plot(mold))
+  }
+
   if @plot(mold).has_melon_of(wanted) {
     @by_mold.get_or_insert(mold.name, Plot.fresh(mold)).design = wanted.design
   } else if @plot(mold) == seen {
     @by_mold[mold.name] = Plot { ..wanted, pinned: [] }
   }
+}
+
+spec fn has_lost_pins(before: Plot, after: Plot) -> Bool { after.pinned.size < before.pinned.size }
+
+spec fn has_lost_shape(before: Plot, after: Plot) -> Bool {
+  after.shape() != before.shape() and before.shape() != starting_shape
 }
 
 pub fn Plots.dismiss_loss(edit self, seen: [Mold]) {

@@ -62,7 +62,8 @@ fn follow(query: Str) {
   wanted = link.plot()
   loop {
     seen = garden.plot_of(link.mold)
-    if not (seen.has_melon_of(wanted) or seen.pinned.is_empty() or await is_sure(link)) { return }
+    cost = seen.cost_of(wanted)
+    if (cost.pins or cost.shape) and not await is_sure(link) { return }
     await garden.plant(link.mold, seen, wanted)
     if Link.to(link.mold, garden.plot_of(link.mold)) == link { break }
   }
