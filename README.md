@@ -57,7 +57,8 @@ The eighth mold, Mine, has the shape that you give it. "Shape my mold" opens the
 "Copy link" copies the page's address, ending in `?mold=star&no=12` for Star melon no. 12. Mine's goes on with `&handles=`, `&twist=` and `&flesh=`, and its twelve handles go clockwise from 12 o'clock, with commas between. A link names the melon alone, and not her pins or her cut. If the browser refuses to copy, a dialog shows the link for her to select.
 
 - Opening a link chooses its mold, and its melon swells in at the first cut. It's then that mold's melon, saved like any other. Mine takes the link's shape and color.
-- If the mold has another melon with pins in it, the page asks first, as "New melon" does. "Keep this one" or Escape opens the page as usual, and changes nothing that's saved. A melon with no pins is replaced without asking, and Mine's shape with it.
+- The page asks first if the mold has another melon with pins in it. It also asks, with or without pins, if the link would replace Mine's handles or twist, unless Mine has its starting shape. One question names what would be gone: her pins, her shape or both. Any other melon is replaced without asking.
+- "Keep this one" or Escape opens the page as usual, and changes nothing that's saved. A pin or a shape that another tab makes while the question is open gets a new question.
 - If the mold already has that very melon, its pins stay, and Mine only takes the link's color.
 - Links that load together each show their melon, and all are saved. Two links to the same mold leave one of the two melons, in both tabs. A link goes by what other tabs have saved while it loaded, so it keeps a pin that was made meanwhile, or asks about it.
 - The parts may come in any order, and any that the mold has no use for are ignored. Of two with the same name, the first counts. An address without `mold` is an ordinary visit, and is left as it is.
@@ -113,8 +114,9 @@ Where a test covers "every melon", it grows all 693 of the first seven molds, an
 
 **A friend's link grows the very melon that it was copied from, and a bad link changes nothing.**
 - Proved: the text after the `?` reads back as the same mold and number, and for Mine the same handles, twist and color, in every shape. A text is read as a melon only if it spells out each of those, within its limits and steps.
-- Proved: growing a link's melon gives its mold that number, shape and color, and touches no other mold. The same melon keeps its pins, and any other starts with none. A melon isn't replaced if its pins have changed since she saw them.
-- Only tested: that the same mold, shape and number grow the same fruit in the friend's browser, and that the page copies the melon that it shows, grows the one that it read, asks first if there are pins to lose, saves nothing for a bad link or a "no", and clears the address. So are parts in another order, and those that are ignored. One slice is compared between two visitors, both in Chromium. A refusal to copy is tested with a stand-in for the clipboard. A real one was tried by hand, as was a site that's served from a folder.
+- Proved: growing a link's melon gives its mold that number, shape and color, and touches no other mold. The same melon keeps its pins, and any other starts with none. A melon isn't replaced if its pins or its shape have changed since she saw them.
+- Proved: what a link is reckoned to cost is just what growing it takes away, of her pins and of any shape but the starting one.
+- Only tested: that the same mold, shape and number grow the same fruit in the friend's browser, and that the page copies the melon that it shows, grows the one that it read, asks first if there is such a cost and names it, saves nothing for a bad link or a "no", and clears the address. So are parts in another order, and those that are ignored. One slice is compared between two visitors, both in Chromium. A refusal to copy is tested with a stand-in for the clipboard. A real one was tried by hand, as was a site that's served from a folder.
 
 **A picture at rest is sharp, and shows the cut that the knife is in.** This is only tested. A picture is rough only while the fruit swells or the cut changes, so a pin or a move of the crosshair leaves it alone. It sharpens again when the window is resized or zoomed, up to 1,600 pixels across. A test's tab can't zoom by a pinch or lose its workers, so those two were only tried by hand.
 

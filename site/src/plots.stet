@@ -40,7 +40,10 @@ pub fn Plot.has_melon_of(self, other: Plot) -> Bool {
 pub data Cost { pins: Bool, shape: Bool }
 
 pub fn Plot.cost_of(self, wanted: Plot) -> Cost {
-  Cost { pins: not @has_melon_of(wanted) and not @pinned.is_empty(), shape: false }
+  Cost {
+    pins: not @has_melon_of(wanted) and not @pinned.is_empty(),
+    shape: @shape() != wanted.shape() and @shape() != starting_shape,
+  }
 }
 
 // `lost` has the molds that a damaged save has cost, until the visitor dismisses the news.

@@ -1,6 +1,7 @@
 // What the page tells the visitor.
 import ./fruit/mold { Mold }
 import ./pins { Find, Tally, stretch_count }
+import ./plots { Cost }
 
 pub const welcome =
   "Drag to tilt the knife, scroll or pinch to push it, and click a find to pin it."
@@ -54,6 +55,15 @@ pub fn ending(tunnel_mm: F64, seeds_left: Int) -> Text {
   followed = "You followed {(tunnel_mm / 10.0).to_fixed(0)} cm of tunnel"
   if seeds_left == 0 { return "{followed}, and found every seed." }
   "{followed}, and have {seeds_left.with_noun("seed", "seeds")} left to find."
+}
+
+pub fn on_replacing(mold: Mold, cost: Cost) -> Text {
+  if not cost.shape {
+    return "The melon that's in {mold.label} now will be gone, and so will its pins."
+  }
+
+  rest = if cost.pins { "its melon and its pins" } else { "the melon that grew in it" }
+  "Your shape for {mold.label} will be gone, and so will {rest}."
 }
 
 pub fn on_losing(lost: [Mold]) -> Text {

@@ -4,6 +4,7 @@ import icons { Icon }
 import widgets/dialog { Dialog }
 import widgets/toasts
 import ../link { Link, is_link }
+import ../plots { Cost }
 import ../state/garden
 import ../words
 
@@ -58,12 +59,12 @@ fn follow(query: Str) {
     return warn(words.barren_link)
   }
 
-  // This asks again if another tab has changed the pins meanwhile.
+  // This asks again if another tab has changed the pins or the shape meanwhile.
   wanted = link.plot()
   loop {
     seen = garden.plot_of(link.mold)
     cost = seen.cost_of(wanted)
-    if (cost.pins or cost.shape) and not await is_sure(link) { return }
+    if (cost.pins or cost.shape) and not await is_sure(link, cost) { return }
     await garden.plant(link.mold, seen, wanted)
     if Link.to(link.mold, garden.plot_of(link.mold)) == link { break }
   }
@@ -74,10 +75,10 @@ fn follow(query: Str) {
 // This stays until it's dismissed, since a link is often opened in a tab that's behind another.
 fn warn(text: Str) { toasts.show(text, kind: :warning, duration: 0s) }
 
-fn is_sure(link: Link) -> Bool {
+fn is_sure(link: Link, cost: Cost) -> Bool {
   await dialog.confirm(
     "Grow {link.mold.label} melon no. {link.number} from this link?",
-    detail: "The melon that's in {link.mold.label} now will be gone, and so will its pins.",
+    detail: words.on_replacing(link.mold, cost),
     accept: "Grow it",
     decline: "Keep this one",
   )

@@ -157,6 +157,7 @@ test "a friend with a Mine of his own sees the very slice that she does" {
   his = open_tab(cat_link.replace("yellow", "orange"), browser: "friend")
   his.set_frame_rate(4)
   his.visit(copy_link(hers))
+  his.click("Grow it")
   ripen()
   expect sample_slice(his) == sample_slice(hers)
 }
