@@ -79,3 +79,32 @@ test "only the glass is left when the knife has gone right through" {
   seen = seen_at(Vector {}, Melon.ripe(:box, 1), Knife {}.pushed_to(92.0))
   expect 0.0 < seen.opacity < 0.5
 }
+
+const mouth_color = hex(0x3a2410)
+
+// Where a line of sight first meets what the knife has left of the fruit, found in tiny steps.
+fn first_fruit(point: Vector, form: Form, cut: Plane) -> Vector? {
+  sight = camera_for(cut).normal
+  for step in -2720..=2720 {
+    here = point.across(sight).minus(sight.times(0.05 * F64(step)))
+    if cut.locate(here).z <= 0.0 and form.level(here) <= 1.0 { return here }
+  }
+
+  none
+}
+
+// Whether the tunnel is within a tenth of a millimeter.
+fn is_at_tunnel(melon: Melon, point: Vector) -> Bool {
+  melon.beads().any(bead => bead.center.point().distance(point) <= bead.radius_mm() + 0.1)
+}
+
+test "Crescent's buried tunnel doesn't show through its skin" {
+  (number, turn, tilt, push) = each((51, -41.0, -142.0, -123.0), (13, 149.0, -51.0, -66.0))
+  (grown, cut) = (Melon.ripe(:crescent, number), Knife { turn, tilt }.pushed_to(push).plane())
+  for i, pixel in picture(grown, :yellow, cut, 112) {
+    if pixel != mouth_color.pixel() { continue }
+    (x, y) = position_of(i, 112)
+    expect first_fruit(camera_for(cut).point_at(x, y), grown.form, cut) is some(skin)
+      and is_at_tunnel(grown, skin)
+  }
+}
