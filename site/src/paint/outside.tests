@@ -108,3 +108,46 @@ test "Crescent's buried tunnel doesn't show through its skin" {
       and is_at_tunnel(grown, skin)
   }
 }
+
+test "in every mold and at any cut, the skin is dark only where the tunnel really breaks it" {
+  set_time_limit(2m)
+  form = each(forms)
+  grown = Melon.ripe(form.mold, 1, shape: form.shape)
+  var rng = random.new(1), mouths = 0
+  for _ in 0..8000 {
+    cut = Knife { turn: 360.0 * rng.float(), tilt: 360.0 * rng.float() }.pushed_to(
+      -136.0 * rng.float()
+    )
+
+    // Half of these look at the first beads, which are nearest to the skin.
+    bead = grown.beads()[rng.below([20, grown.beads().size][rng.below(2)])]
+    point = bead.center.point().plus(Vector(rng.normal(), rng.normal(), rng.normal()).times(2.0))
+    if seen_at(point, grown, cut) != mouth_color { continue }
+    expect first_fruit(point, form, cut.plane()) is some(skin) and is_at_tunnel(grown, skin)
+    mouths += 1
+  }
+
+  expect mouths > 100
+}
+
+test "in every mold, a line of sight stops right at the skin, and passes through none of the fruit" {
+  set_time_limit(2m)
+  form = Form { ..each(forms), ripeness: each(0.6, 1.0) }
+  var rng = random.new(1)
+  for _ in 0..1500 {
+    camera = Knife { turn: 360.0 * rng.float(), tilt: 360.0 * rng.float() }.plane()
+    ray = Ray { camera, middle: camera.point_at(50.0 * rng.normal(), 50.0 * rng.normal()) }
+    hit = ray.first_hit(form, -reach, reach)
+    is_fruit = List.filled_by(273, mm => form.level(ray.at(F64(mm) - reach)) <= 1.0)
+    if hit is some(distance) {
+      expect form.level(ray.at(distance)) <= 1.0 < form.level(ray.at(distance - 0.05))
+    }
+
+    // It may graze the fruit for less than a millimeter.
+    for mm in 1..is_fruit.size {
+      if is_fruit[mm - 1] and is_fruit[mm] {
+        expect hit is some(distance) and distance <= F64(mm) - reach
+      }
+    }
+  }
+}
