@@ -25,7 +25,7 @@ The sliders move the knife too, and over a picture, Ctrl with the wheel counts a
 
 A key that types a letter from A to Z goes by that letter. Any other, such as a Russian or a Greek one, goes by its place on a US keyboard. Ctrl, Alt and Meta leave a key to the browser.
 
-The view from outside shows the cut face at every angle but edge on, and no more of the inside. When the knife turns away, that view swings round after it, pins and all.
+The view from outside shows the cut face at every angle but edge on, and no more of the inside: the uncut skin shows only skin and the tunnel's mouth. When the knife turns away, that view swings round after it, pins and all.
 
 The seed tray and the chosen mold's icon take the color of the melon's flesh, which is red, yellow or orange. The thread and the dots of far pins have a dark edge, to show on all three. A dot fades out between 30 and 40 mm from the slice, unless it's on the trail.
 
@@ -119,6 +119,8 @@ Where a test covers "every melon", it grows all 693 of the first seven molds, an
 - Only tested: that the same mold, shape and number grow the same fruit in the friend's browser, and that the page copies the melon that it shows, grows the one that it read, asks first if there is such a cost and names it, saves nothing for a bad link or a "no", and clears the address. So are parts in another order, and those that are ignored. One slice is compared between two visitors, both in Chromium. A refusal to copy is tested with a stand-in for the clipboard. A real one was tried by hand, as was a site that's served from a folder.
 
 **A picture at rest is sharp, and shows the cut that the knife is in.** This is only tested. A picture is rough only while the fruit swells or the cut changes, so a pin or a move of the crosshair leaves it alone. It sharpens again when the window is resized or zoomed, up to 1,600 pixels across. A test's tab can't zoom by a pinch or lose its workers, so those two were only tried by hand.
+
+**The view from outside shows nothing of the inside but the cut face.** This is only tested, on thousands of random lines of sight in each mold and in six of Mine's other shapes. Each stops within a twentieth of a millimeter of the skin, which is dark only where the tunnel breaks it.
 
 How the fruit swells and bends, the marks over the pictures, the camera outside, the workbench, the keys and the gestures are only tested. Other keyboard layouts are tested as events, and not on the page.
 

@@ -1,7 +1,7 @@
 // The melon from outside, in its glass mold, with everything in front of the knife cut away. The
 // only part of the inside that shows is the slice.
 import ../fruit/ball { Spot }
-import ../fruit/form { Form }
+import ../fruit/form { Form, least_scale }
 import ../fruit/melon { Melon }
 import ../fruit/mold { Flesh, reach }
 import ../fruit/vector { Vector }
@@ -55,21 +55,36 @@ fn color_along(ray: Ray, melon: Melon, flesh: Flesh, plane: Plane) -> Color {
   blade = blade_color(on_blade)
   wall = Form { ..melon.form, ripeness: 1.0 }
   to_wall = ray.first_hit(wall, -far, far) else return blade
-  glass = glass_color(ray.camera.locate(normal_at(wall, ray.at(to_wall))))
-  to_fruit = ray.first_hit(melon.form, max(to_wall, to_blade), far) else return glass.over(blade)
+  to_fruit = ray.first_hit(melon.form, max(to_wall, to_blade), far)
+    else return glass_color(ray.camera.locate(normal_at(wall, ray.at(to_wall)))).over(blade)
+
   lit_skin(melon, ray.at(to_fruit), ray.camera)
 }
 
 // Steps along the ray, in strides that shorten as it nears the skin.
 fn Ray.first_hit(self, form: Form, from: F64, to: F64) -> F64? {
-  var distance = from
+  // Crescent is bent so far that the usual strides could clear one of its horns.
+  pace = min(form.free_radius(), if form.mold == :crescent { least_scale(:crescent) } else { 50.0 })
+  var last = from, distance = from
   while distance <= to {
     gap = form.level(@at(distance)) - 1.0
-    if gap <= 0.0 { return distance }
-    distance += max(gap * min(form.free_radius(), 50.0), 0.7)
+    if gap <= 0.0 { return @skin_between(form, last, distance) }
+    last = distance
+    distance += max(gap * pace, 0.7)
   }
 
   none
+}
+
+// A stride can end deep in the fruit, where nothing may be seen. This goes back to the skin.
+fn Ray.skin_between(self, form: Form, in_air: F64, in_fruit: F64) -> F64 {
+  var near = in_air, far = in_fruit
+  while far - near > 0.05 {
+    halfway = (near + far) / 2.0
+    if form.level(@at(halfway)) > 1.0 { near = halfway } else { far = halfway }
+  }
+
+  far
 }
 
 fn normal_at(form: Form, point: Vector) -> Vector {

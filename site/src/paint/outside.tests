@@ -114,7 +114,7 @@ test "in every mold and at any cut, the skin is dark only where the tunnel reall
   form = each(forms)
   grown = Melon.ripe(form.mold, 1, shape: form.shape)
   var rng = random.new(1), mouths = 0
-  for _ in 0..8000 {
+  for _ in 0..20_000 {
     cut = Knife { turn: 360.0 * rng.float(), tilt: 360.0 * rng.float() }.pushed_to(
       -136.0 * rng.float()
     )
