@@ -86,6 +86,15 @@ class Tab:
     def texts(self, selector):
         return self.run(f"[...document.querySelectorAll('{selector}')].map(it => it.textContent)")
 
+    # Clicks Box's first cut, 22 mm right of its middle and 13 mm up.
+    def pin_chamber(self):
+        box = self.run("slice.getBoundingClientRect().toJSON()")
+        x = box["x"] + box["width"] * (136 + 22) / 272
+        y = box["y"] + box["height"] * (136 - 13) / 272
+        for kind in ["mousePressed", "mouseReleased"]:
+            self.call("Input.dispatchMouseEvent", type=kind, x=x, y=y, button="left", clickCount=1)
+        expect(lambda: self.texts(".remark"), ["Pinned chamber 2."])
+
     # Loads a page that stays busy, from its first look at the save until the block has ended.
     @contextlib.contextmanager
     def stalled_at(self, path):

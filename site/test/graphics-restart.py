@@ -35,8 +35,39 @@ def the_pictures_come_back(browser):
     expect(lambda: look(tab), before)
 
 
+def slide(tab, label, amount):
+    tab.run(f"""{{
+        const slider = document.querySelector("[aria-label={label}]")
+        slider.value = {amount}
+        slider.dispatchEvent(new Event("input", {{bubbles: true}}))
+    }}""")
+
+
+def they_come_back_in_the_same_cut_whenever_it_happens(browser):
+    tab = browser.open("/?mold=box&no=2")
+    look_at_rest(tab)
+    tab.pin_chamber()
+    slide(tab, "Turn", 40)
+    before = look_at_rest(tab)
+
+    # The knife moves while the canvases are gone.
+    slide(tab, "Turn", -70)
+    restart_graphics(browser, tab)
+    slide(tab, "Turn", 40)
+    expect(lambda: look(tab), before)
+
+    # It happens again, while the tab is behind another.
+    browser.open("/icon.svg")
+    expect(lambda: tab.run("document.hidden"), True)
+    browser.call("Browser.crashGpuProcess")
+    time.sleep(1)
+    tab.call("Page.bringToFront")
+    expect(lambda: look(tab), before)
+
+
 for check, *arguments in [
     (the_pictures_come_back,),
+    (they_come_back_in_the_same_cut_whenever_it_happens,),
 ]:
     print(check.__name__, *arguments, flush=True)
     with Browser() as browser:

@@ -32,14 +32,6 @@ def open_ripe_box(browser):
     return tab
 
 
-def pin_chamber(tab):
-    box = tab.run("slice.getBoundingClientRect().toJSON()")
-    x, y = box["x"] + box["width"] * (136 + 22) / 272, box["y"] + box["height"] * (136 - 13) / 272
-    for kind in ["mousePressed", "mouseReleased"]:
-        tab.call("Input.dispatchMouseEvent", type=kind, x=x, y=y, button="left", clickCount=1)
-    expect(lambda: tab.texts(".remark"), ["Pinned chamber 2."])
-
-
 def two_links_keep_both_melons(browser, seconds_apart, seconds_for_script):
     browser.hold_back_script(seconds_for_script)
     star = browser.open(STAR, behind=True)
@@ -56,7 +48,7 @@ def a_pin_outlasts_a_link(browser, seconds_later):
     box = open_ripe_box(browser)
     link = browser.open(SPIKY, behind=True)
     time.sleep(seconds_later)
-    pin_chamber(box)
+    box.pin_chamber()
     settle(link)
     expect(lambda: saved(box), {"box": (2, 1), "mine": (7, 0)})
     box.call("Page.reload")
@@ -74,7 +66,7 @@ def two_links_to_one_mold_agree(browser):
 def a_link_asks_about_a_pin_made_while_it_loaded(browser):
     box, link = open_ripe_box(browser), browser.open("/icon.svg", behind=True)
     with link.stalled_at("/?mold=box&no=7"):
-        pin_chamber(box)
+        box.pin_chamber()
         time.sleep(0.2)
     expect(lambda: link.texts("dialog h2"), ["Grow Box melon no. 7 from this link?"])
     assert saved(box) == saved(link) == {"box": (2, 1)}

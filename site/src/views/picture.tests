@@ -120,3 +120,17 @@ test "after any resize or zoom, each picture is as sharp as a move of the knife 
     expect unaided == sides(tab) and unaided != before
   }
 }
+
+// This can't wipe the canvas, as site/test/graphics-restart.py does, so it looks for a new drawing.
+test "a canvas that the browser has restored is drawn again, at once and then sharply" {
+  set_time_limit(2m)
+  tab = open_saved(none)
+  tab.type("Push", "20")
+  wait(1s)
+  for scene in Scene.all[..] + Scene.all {
+    tab.fire_event(css("#{scene.name}"), "contextrestored")
+    expect sides(tab)[Int(scene)] == scene.rough
+    wait(1s)
+    expect sides(tab) == sharp and shows(tab, Knife {}.pushed_to(20.0))
+  }
+}
