@@ -118,7 +118,7 @@ Where a test covers "every melon", it grows all 693 of the first seven molds, an
 - Proved: what a link is reckoned to cost is just what growing it takes away, of her pins and of any shape but the starting one.
 - Only tested: that the same mold, shape and number grow the same fruit in the friend's browser, and that the page copies the melon that it shows, grows the one that it read, asks first if there is such a cost and names it, saves nothing for a bad link or a "no", and clears the address. So are parts in another order, and those that are ignored. One slice is compared between two visitors, both in Chromium. A refusal to copy is tested with a stand-in for the clipboard. A real one was tried by hand, as was a site that's served from a folder.
 
-**A picture at rest is sharp, and shows the cut that the knife is in.** This is only tested. A picture is rough only while the fruit swells or the cut changes, so a pin or a move of the crosshair leaves it alone. It sharpens again when the window is resized or zoomed, up to 1,600 pixels across. A test's tab can't zoom by a pinch or lose its workers, so those two were only tried by hand.
+**A picture at rest is sharp, and shows the cut that the knife is in.** This is only tested. A picture is rough only while the fruit swells or the cut changes, so a pin or a move of the crosshair leaves it alone. It sharpens again when the window is resized or zoomed, up to 1,600 pixels across. After the browser's graphics restart, both pictures come back by themselves, which a script tries in Chromium. A test's tab can't zoom by a pinch or lose its workers, so those two were only tried by hand.
 
 **The view from outside shows nothing of the inside but the cut face.** This is only tested, on thousands of random lines of sight in each mold and in six of Mine's other shapes. Each stops within a twentieth of a millimeter of the skin, which is dark only where the tunnel breaks it.
 

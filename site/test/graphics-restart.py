@@ -1,25 +1,25 @@
 #!/usr/bin/env -S python3 -B
 # A browser wipes every canvas when its graphics restart, as after a driver's crash.
-import hashlib, time
+import time
 from chromium import Browser, expect
 
 
-def is_sharp(tab):
-    return tab.run("window.slice?.width > 320 && window.outside?.width > 320")
-
-
-# This goes by the screen, since reading a canvas can change how the browser keeps it.
+# Each canvas's side, and a hash of its pixels. It reads a copy, since reading a canvas can change
+# how the browser keeps it.
 def look(tab):
-    return hashlib.sha256(tab.call("Page.captureScreenshot")["data"].encode()).hexdigest()
+    return tab.run("""[slice, outside].map(canvas => {
+        const side = canvas.width, pen = new OffscreenCanvas(side, side).getContext("2d")
+        pen.drawImage(canvas, 0, 0)
+        const bytes = pen.getImageData(0, 0, side, side).data
+        return [side, bytes.reduce((hash, byte) => 31 * hash + byte | 0)]
+    })""")
 
 
 def look_at_rest(tab):
-    expect(lambda: is_sharp(tab), True)
-    before = None
-    while before != (seen := look(tab)):
-        before = seen
-        time.sleep(0.5)
-    return seen
+    expect(lambda: tab.run("!!window.slice && !location.search"), True)
+    time.sleep(0.5)
+    expect(lambda: tab.run("slice.width > 320 && outside.width > 320"), True)
+    return look(tab)
 
 
 def restart_graphics(browser, tab):
@@ -35,25 +35,32 @@ def the_pictures_come_back(browser):
     expect(lambda: look(tab), before)
 
 
-def slide(tab, label, amount):
+def turn(tab, degrees):
     tab.run(f"""{{
-        const slider = document.querySelector("[aria-label={label}]")
-        slider.value = {amount}
+        const slider = document.querySelector("[aria-label=Turn]")
+        slider.value = {degrees}
         slider.dispatchEvent(new Event("input", {{bubbles: true}}))
     }}""")
+
+
+# A slider would come back to a cut that's rounded a little differently.
+def go_back_to_pin(tab):
+    tab.run("document.querySelector('.found').click()")
 
 
 def they_come_back_in_the_same_cut_whenever_it_happens(browser):
     tab = browser.open("/?mold=box&no=2")
     look_at_rest(tab)
+    turn(tab, 20)
     tab.pin_chamber()
-    slide(tab, "Turn", 40)
+    turn(tab, -70)
+    go_back_to_pin(tab)
     before = look_at_rest(tab)
 
     # The knife moves while the canvases are gone.
-    slide(tab, "Turn", -70)
+    turn(tab, -70)
     restart_graphics(browser, tab)
-    slide(tab, "Turn", 40)
+    go_back_to_pin(tab)
     expect(lambda: look(tab), before)
 
     # It happens again, while the tab is behind another.
@@ -63,6 +70,7 @@ def they_come_back_in_the_same_cut_whenever_it_happens(browser):
     time.sleep(1)
     tab.call("Page.bringToFront")
     expect(lambda: look(tab), before)
+    assert tab.texts(".count")[1] == "1 of 3"
 
 
 for check, *arguments in [

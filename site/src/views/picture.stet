@@ -12,8 +12,11 @@ const largest_side = 1600
 pub view Picture(scene: Scene, recipe: Recipe, flesh: Flesh, knife: Knife, label: Str) {
   var wanted_side: Side? = none
 
+  // When the browser's graphics restart, it gives the canvas back blank.
+  var times_wiped = 0
+
   task draw_roughly {
-    restart on recipe, flesh
+    restart on recipe, flesh, @times_wiped
 
     model = engine.model_of(recipe)
     loop {
@@ -27,14 +30,15 @@ pub view Picture(scene: Scene, recipe: Recipe, flesh: Flesh, knife: Knife, label
 
   task draw_sharply {
     run while recipe.form.ripeness >= 1.0
-    restart on recipe, flesh, knife, @wanted_side
+    restart on recipe, flesh, knife, @wanted_side, @times_wiped
 
     await sleep(150ms)
     side = @wanted_side else return
     show(scene, await draw_in_worker(scene, recipe, flesh, knife, side), side)
   }
 
-  fn watch_size(canvas: HTMLCanvasElement) {
+  fn watch(canvas: HTMLCanvasElement) {
+    canvas.on_contextrestored(_ => @times_wiped += 1)
     ResizeObserver(_ => @wanted_side = sharp_side(canvas)).observe(canvas)
     if window.visual_viewport is some(viewport) {
       viewport.on_resize(_ => @wanted_side = sharp_side(canvas))
@@ -47,12 +51,7 @@ pub view Picture(scene: Scene, recipe: Recipe, flesh: Flesh, knife: Knife, label
     }
   }
 
-  <canvas
-    id={scene.name}
-    role="img"
-    aria-label={label}
-    on.mount={await watch_size(element)}
-  ></canvas>
+  <canvas id={scene.name} role="img" aria-label={label} on.mount={await watch(element)}></canvas>
 }
 
 // A worker can't start while the network is down, and then the page draws the picture itself.
