@@ -411,3 +411,26 @@ test "a tab that has heard of a change may undo it at once" {
   wait(1s)
   for tab in [one, other] { expect melon_shown(tab) == "Box melon no. 2, 0 of 3" }
 }
+
+test "a pin with a bad number costs its mold's entry, and no other" {
+  set_time_limit(2m)
+  pin = each(
+    `{"pivot":{"y":-22},"turn":"NaN"}`,
+    `{"pivot":{"y":-22},"turn":1e300}`,
+    `{"pivot":{"y":-22},"tilt":180.5}`,
+    `{"pivot":{"y":"NaN"}}`,
+  )
+
+  star = `{"number":1,"pinned":[{"pivot":{"y":-22},"turn":-180,"tilt":180}]}`
+  save = `{"by_mold":{"box":{"number":2,"pinned":[` + pin + `]},"star":` + star + `}}`
+  tab = open_saved(save)
+  expect melon_shown(tab) == "Box melon no. 1, 0 of 3" and tab.count(css(".dot")) == 0
+  expect loss_told(tab) == "Part of your saved hunt couldn't be read, so Box has started afresh."
+  tab.click("New melon")
+  expect melon_shown(tab) == "Box melon no. 2, 0 of 3" and tab.count(css("dialog")) == 0
+  expect tab.stored(:local, "plots.unread") == save
+  tab.click("Star")
+  expect melon_shown(tab) == "Star melon no. 1, 1 of 3"
+  tab.click("Go back to chamber 1")
+  expect readings(tab) == ["0 mm", "-180°", "180°"]
+}
