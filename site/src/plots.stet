@@ -57,10 +57,22 @@ pub data Plots {
 
 Plots is Json
 
+// The page can go back to each of these pins, and tell that it's the one that she saw.
+pub spec fn has_usable_pins(plot: Plot) -> Bool {
+  every cut in plot.pinned {
+    (every mm in [cut.pivot.x, cut.pivot.y, cut.pivot.z] { mm.is_finite() })
+      and -180.0 <= cut.turn <= 180.0
+      and -180.0 <= cut.tilt <= 180.0
+  }
+}
+
 // An older version of the page, in another tab, writes Mine's pins back without their shape. They
 // mustn't pass for pins in the starting shape, so such a save can't be read.
 pub fn read_save(text: Str) -> Plots? {
   claim if result is some(plots) { plots.plot(:mine).design is not none }
+  claim if result is some(plots) {
+    every mold: Mold { has_usable_pins(plots.plot(mold)) }
+  }
 
   plots = try json.try_decode<Plots>(text)
   if plots.plot(:mine).design is none { none } else { plots }

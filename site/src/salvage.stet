@@ -2,7 +2,7 @@
 // spread to another.
 import json { Json, RawJson }
 import ./fruit/mold { Mold }
-import ./plots { Plot, Plots }
+import ./plots { Plot, Plots, has_usable_pins }
 
 type Entry = readable(Plot) | damaged | absent
 
@@ -57,6 +57,7 @@ fn entry_in(save: Str, mold: Mold) -> Entry {
 
 fn read_entry(mold: Mold, text: Str) -> Entry {
   claim if mold == :mine and result is :readable(plot) { plot.design is not none }
+  claim if result is :readable(plot) { has_usable_pins(plot) }
 
   plot = json.try_decode<Plot>(text) else return :damaged
   if mold == :mine and plot.design is none { :damaged } else { :readable(plot) }

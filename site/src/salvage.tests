@@ -1,4 +1,5 @@
 import ./fruit/samples { cog }
+import ./fruit/vector { Vector }
 import ./knife { Knife }
 import ./plots { Design, read_save }
 
@@ -101,5 +102,37 @@ test "a design that's off the limits or steps, or that's missing, is damage to M
   expect read_save(save) is none and mended.lost == [Mold.mine]
   for mold in Mold.all {
     expect mended.plot(mold) == if mold == :mine { Plot.fresh(:mine) } else { planted().plot(mold) }
+  }
+}
+
+test "any number of any pin is damage just when it isn't finite, or is an angle beyond 180°" {
+  (mold, place) = (each(Mold.box, Mold.mine), each(0..5))
+  (number, suits_pivot, suits_angle) = each(
+    (F64.nan(), false, false),
+    (F64.infinity(), false, false),
+    (-F64.infinity(), false, false),
+    (1e300, true, false),
+    (180.00000000000003, true, false),
+    (-180.00000000000003, true, false),
+    (180.0, true, true),
+    (-180.0, true, true),
+  )
+
+  var numbers = [0.0; 5], plots = planted()
+  numbers[place] = number
+  cut = Knife {
+    pivot: Vector(numbers[0], numbers[1], numbers[2]),
+    turn: numbers[3],
+    tilt: numbers[4],
+  }
+
+  plots.add_pin(mold, plots.plot(mold), cut)
+  is_sound = if place < 3 { suits_pivot } else { suits_angle }
+  (save, mended) = (json.encode(plots), salvage(json.encode(plots)))
+  expect (read_save(save) is not none) == is_sound
+  for other in Mold.all {
+    is_lost = other == mold and not is_sound
+    expect mended.lost.has(other) == is_lost
+    expect mended.plot(other) == if is_lost { Plot.fresh(other) } else { plots.plot(other) }
   }
 }
