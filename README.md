@@ -37,7 +37,7 @@ Each mold has 99 melons, and the browser keeps each mold's melon and pins until 
 
 A browser has no lock on its storage, so two tabs' saves can cross. Changes to different molds both stay: each entry is dated, and a tab that sees a change of the last minute undone puts it back. That takes a tab that saw the change to be still open. **Of two changes to the same mold within a few milliseconds, only the later stays.** For a click or a key, that gap stretches to as long as its tab has just been busy growing or drawing a melon, which is a few tenths of a second at most on a desk. A crossing save can also undo "Dismiss", or the last choice of mold.
 
-If the save is damaged, each mold whose own entry can be read keeps its melon and pins, and any other starts at no. 1. A last choice of mold that can't be read opens Box. A sentence names the molds that were lost, and stays, across reloads and tabs, until it's dismissed. If the save is no longer JSON, as when it's cut short, there's no telling which molds it had, so the sentence names all that weren't found. The damaged text is kept under "plots.unread" before anything is written over it, and any later ones under "plots.unread.2" and so on. Damage that leaves a readable save isn't noticed, such as a changed digit, a misspelled name, or null for a list.
+If the save is damaged, each mold whose own entry can be read keeps its melon and pins, and any other starts at no. 1. An entry is damaged, too, if one of its pins has a number that isn't finite, or a turn or a tilt outside -180° to 180°. A last choice of mold that can't be read opens Box. A sentence names the molds that were lost, and stays, across reloads and tabs, until it's dismissed. If the save is no longer JSON, as when it's cut short, there's no telling which molds it had, so the sentence names all that weren't found. The damaged text is kept under "plots.unread" before anything is written over it, and any later ones under "plots.unread.2" and so on. Damage that leaves a readable save isn't noticed, such as a changed digit, a misspelled name, or null for a list.
 
 ## A mold of your own
 
@@ -110,6 +110,7 @@ Where a test covers "every melon", it grows all 693 of the first seven molds, an
 
 **Damage to one mold's entry costs no other mold, and no mold is lost without a word.** This covers only damage that makes the save unreadable. A misspelled name, or a tab from before Mine, can lose a hunt silently, as told above.
 - Proved, once each entry has been found to be readable, damaged or absent: a readable one is kept exactly, and any other mold starts at no. 1 with no pins. The list of lost molds has just the damaged ones, and those that were on it already. Playing on leaves that list alone, and "Dismiss" takes off only the molds that the visitor saw there.
+- Proved: neither a save nor an entry is found to be readable if one of its pins has a number that isn't finite, or an angle beyond 180°. That the page never makes such a pin, and that every other pin is accepted, are only tested.
 - Only tested: finding and sorting the entries in a damaged text, which is tried with a save cut short at every length, and with a character added, changed or dropped at every place in an entry. So are reading the earlier list of lost molds, the sentence, and the copy under "plots.unread".
 
 **A friend's link grows the very melon that it was copied from, and a bad link changes nothing.**

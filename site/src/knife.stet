@@ -7,6 +7,12 @@ import ./fruit/vector { Vector }
 // The angles are in degrees. With both at 0 the knife cuts across the stem's axis.
 pub data Knife { pivot: Vector = Vector {}, turn: F64 = 0.0, tilt: F64 = 0.0 }
 
+// Every move of the knife keeps this, so only a damaged save can break it.
+pub fn Knife.is_sound(self) -> Bool {
+  Vector { x, y, z } = @pivot
+  x.is_finite() and y.is_finite() and z.is_finite() and @turn.abs() <= 180.0 and @tilt.abs() <= 180.0
+}
+
 // A knife's own axes. `origin` is its nearest point to the middle of the mold, and `normal`
 // points at whoever is looking at the slice.
 pub data Plane { origin: Vector, right: Vector, up: Vector, normal: Vector }

@@ -67,7 +67,11 @@ pub spec fn has_usable_pins(plot: Plot) -> Bool {
 }
 
 // An older version of the page, in another tab, writes Mine's pins back without their shape. They
-// mustn't pass for pins in the starting shape, so such a save can't be read.
+// mustn't pass for pins in the starting shape, so such an entry is damaged too.
+pub fn Plot.is_sound(self, mold: Mold) -> Bool {
+  @pinned.all(cut => cut.is_sound()) and (mold != :mine or @design is not none)
+}
+
 pub fn read_save(text: Str) -> Plots? {
   claim if result is some(plots) { plots.plot(:mine).design is not none }
   claim if result is some(plots) {
@@ -75,7 +79,7 @@ pub fn read_save(text: Str) -> Plots? {
   }
 
   plots = try json.try_decode<Plots>(text)
-  if plots.plot(:mine).design is none { none } else { plots }
+  if Mold.all.all(mold => plots.plot(mold).is_sound(mold)) { plots } else { none }
 }
 
 pub fn Plots.plot(self, mold: Mold) -> Plot { @by_mold.get(mold.name) else Plot.fresh(mold) }

@@ -60,7 +60,7 @@ fn read_entry(mold: Mold, text: Str) -> Entry {
   claim if result is :readable(plot) { has_usable_pins(plot) }
 
   plot = json.try_decode<Plot>(text) else return :damaged
-  if mold == :mine and plot.design is none { :damaged } else { :readable(plot) }
+  if plot.is_sound(mold) { :readable(plot) } else { :damaged }
 }
 
 // A stray brace can end an entry before its pins, and it would then pass for one that has none.
