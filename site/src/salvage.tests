@@ -1,3 +1,4 @@
+import ./crossing { date_changes }
 import ./fruit/samples { cog }
 import ./fruit/vector { Vector }
 import ./knife { Knife }
@@ -35,7 +36,10 @@ fn planted() -> Plots {
     by_mold[mold.name] = Plot { number: 20 + Int(mold), pinned: [Knife { turn: 1.5 }], design }
   }
 
-  Plots { last_chosen: :star, by_mold }
+  // The dates go by the molds' names too, and mustn't be taken for entries.
+  var plots = Plots { last_chosen: :star, by_mold }
+  date_changes(edit plots, Plots {}, Moment.checked_from_ms(0) else panic("no moment"))
+  plots
 }
 
 // Where a mold's name and entry are in a save of `planted()`.
