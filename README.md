@@ -35,7 +35,7 @@ Once the hunt is over, nothing is drawn over the den in either picture while the
 
 Each mold has 99 melons, and the browser keeps each mold's melon and pins until you ask for a new one, or open a link to another. Its tabs share them. A browser that's killed may lose its last minute of pins.
 
-A browser has no lock on its storage, so two tabs' saves can cross. Changes to different molds both stay: each entry is dated, and a tab that sees a change of the last minute undone puts it back. That takes a tab that saw the change to be still open. **Of two changes to the same mold within a few milliseconds, only the later stays.** For a click or a key, that gap stretches to as long as its tab has just been busy growing or drawing a melon, which is a few tenths of a second at most on a desk. A crossing save can also undo "Dismiss", or the last choice of mold.
+A browser has no lock on its storage, so two tabs' saves can cross. Changes to different molds both stay: each entry is dated, and a tab that sees a change of the last minute undone puts it back. For that, a tab that saw the change has to be open still, and the other mustn't be running an older page that has no dates. **Of two changes to the same mold within a few milliseconds, only the later stays.** For a click or a key, that gap stretches to as long as its tab has just been busy growing or drawing a melon, which is a few tenths of a second at most on a desk. A crossing save can also undo "Dismiss", or the last choice of mold.
 
 If the save is damaged, each mold whose own entry can be read keeps its melon and pins, and any other starts at no. 1. An entry is damaged, too, if one of its pins has a number that isn't finite, or a turn or a tilt outside -180° to 180°. A last choice of mold that can't be read opens Box. A sentence names the molds that were lost, and stays, across reloads and tabs, until it's dismissed. If the save is no longer JSON, as when it's cut short, there's no telling which molds it had, so the sentence names all that weren't found. The damaged text is kept under "plots.unread" before anything is written over it, and any later ones under "plots.unread.2" and so on. Damage that leaves a readable save isn't noticed, such as a changed digit, a misspelled name, or null for a list.
 
@@ -58,7 +58,7 @@ The eighth mold, Mine, has the shape that you give it. "Shape my mold" opens the
 
 - Opening a link chooses its mold, and its melon swells in at the first cut. It's then that mold's melon, saved like any other. Mine takes the link's shape and color.
 - The page asks first if the mold has another melon with pins in it. It also asks, with or without pins, if the link would replace Mine's handles or twist, unless Mine has its starting shape. One question names what would be gone: her pins, her shape or both. Any other melon is replaced without asking.
-- "Keep this one" or Escape opens the page as usual, and changes nothing that's saved. A pin or a shape that another tab makes while the question is open gets a new question.
+- "Keep this one" or Escape opens the page as usual, and changes nothing that's saved. If another tab pins that melon or reshapes Mine while the question is open, the page asks again before that goes.
 - If the mold already has that very melon, its pins stay, and Mine only takes the link's color.
 - Links that load together each show their melon, and all are saved. Two links to the same mold leave one of the two melons, in both tabs. A link goes by what other tabs have saved while it loaded, so it keeps a pin that was made meanwhile, or asks about it.
 - The parts may come in any order, and any that the mold has no use for are ignored. Of two with the same name, the first counts. An address without `mold` is an ordinary visit, and is left as it is.

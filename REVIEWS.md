@@ -1,5 +1,7 @@
 # Reviews
 
+The two questions below have since been settled, and the three bugs mended. README.md has the rules as they are today.
+
 ## 2027-01-08, at 9f0903f: no bug found
 
 I read all of the code, and drove the built site in Chromium.
