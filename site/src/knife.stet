@@ -10,7 +10,11 @@ pub data Knife { pivot: Vector = Vector {}, turn: F64 = 0.0, tilt: F64 = 0.0 }
 // Every move of the knife keeps this, so only a damaged save can break it.
 pub fn Knife.is_sound(self) -> Bool {
   Vector { x, y, z } = @pivot
-  x.is_finite() and y.is_finite() and z.is_finite() and @turn.abs() <= 180.0 and @tilt.abs() <= 180.0
+  x.is_finite()
+    and y.is_finite()
+    and z.is_finite()
+    and @turn.abs() <= 180.0
+    and @tilt.abs() <= 180.0
 }
 
 // A knife's own axes. `origin` is its nearest point to the middle of the mold, and `normal`
