@@ -161,7 +161,9 @@ test "a pin from a tab that hasn't heard of the cat doesn't land in it" {
   one.click(grow_it)
   after = one.stored(:local, "plots")
 
-  // This puts both tabs back, and then has the first one's save arrive unheard.
+  // This puts both tabs back, and then has the first one's save arrive unheard. The save is cleared
+  // first, or the first tab would take the earlier one for a crossing, and mend it.
+  one.store(:local, "plots", none)
   other = open_saved(before)
   expect has_fruit(other, [(58.0, 101.0)]) == [false]
   other.store(:local, "plots", after, is_heard: false)
