@@ -8,11 +8,11 @@ with test_tabs
 // asks them both for the same one.
 test "the picture and the pins have the grub in the same place" {
   set_time_limit(2m)
-  (shape, number) = each((Mold.twist, 1), (Mold.crescent, 2), (Mold.pyramid, 3))
-  beads = Melon.ripe(shape, number).beads().map(bead => bead.center.point())
+  (mold, number) = each((Mold.twist, 1), (Mold.crescent, 2), (Mold.pyramid, 3))
+  beads = Melon.ripe(mold, number).beads().map(bead => bead.center.point())
   den = beads[beads.size - 1]
   tab = open_ripe()
-  tab.click(shape.label)
+  tab.click(mold.label)
   for _ in 1..number { tab.click("New melon") }
   ripen()
   tab.type("Push", (-den.z).to_fixed(0))

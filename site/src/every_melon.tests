@@ -17,8 +17,8 @@ import ./pins { Find, aim, find_at }
 
 test "every melon of each mold as it comes has all its seeds, and a tunnel that can be followed" {
   set_time_limit(10m)
-  shape = each(Mold.all)
-  for number in 1..=last_number { check_rules(Melon.ripe(shape, number), number) }
+  mold = each(Mold.all)
+  for number in 1..=last_number { check_rules(Melon.ripe(mold, number), number) }
 }
 
 test "so does Mine, in the shapes that are hardest to grow" {

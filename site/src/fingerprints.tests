@@ -34,12 +34,12 @@ fn fingerprint(melon: Melon) -> Text {
 
 test "every mold and number grows the seeds and the tunnel that it always has" {
   set_time_limit(5m)
-  shape = each(Mold.all)
+  mold = each(Mold.all)
   rows = recorded.lines().map(line => line.words().list())
-  column = rows[0].find(shape.name) else panic("this mold has no column")
+  column = rows[0].find(mold.name) else panic("this mold has no column")
   expect rows.size == 1 + last_number
   for number in 1..=last_number {
-    expect (number, fingerprint(Melon.ripe(shape, number))) == (number, rows[number][column])
+    expect (number, fingerprint(Melon.ripe(mold, number))) == (number, rows[number][column])
   }
 }
 
@@ -72,8 +72,8 @@ fn code_of(find: Find?) -> Int {
 
 // What pins find all through a mold's first melon, and closely round its seeds and its tunnel.
 // That covers what all the mold's melons share: the shapes of things, and how they're numbered.
-fn fingerprint_of_finds(shape: Mold) -> Text {
-  grown = Melon.ripe(shape, 1)
+fn fingerprint_of_finds(mold: Mold) -> Text {
+  grown = Melon.ripe(mold, 1)
   var points = lattice(Vector {}, 12, 6.0)
   for ball in grown.seeds.pockets + grown.beads() {
     points.append(lattice(ball.center.point(), 2, 0.4 * ball.radius_mm()))
@@ -90,7 +90,7 @@ fn lattice(middle: Vector, each_way: Int, spacing: F64) -> List<Vector> {
   })
 }
 
-table recorded_finds(shape: Mold) -> Str {
+table recorded_finds(mold: Mold) -> Str {
   :box      => "4d89fdbf"
   :heart    => "473ed350"
   :star     => "2364364c"
@@ -103,6 +103,6 @@ table recorded_finds(shape: Mold) -> Str {
 
 test "a pin finds what a pin in that place always has" {
   set_time_limit(2m)
-  shape = each(Mold.all)
-  expect fingerprint_of_finds(shape) == recorded_finds(shape)
+  mold = each(Mold.all)
+  expect fingerprint_of_finds(mold) == recorded_finds(mold)
 }

@@ -35,6 +35,9 @@ pub fn click_point(tab: BrowserTab, point: Vector) { click_slice(tab, point.x, p
 
 pub fn counts(tab: BrowserTab) -> List<Text> { tab.texts(css(".count")) }
 
+// Names the melon, and says how many of its chambers have a pin.
+pub fn melon_shown(tab: BrowserTab) -> Text { "{tab.texts(css(".specimen"))[0]}, {counts(tab)[1]}" }
+
 pub fn said(tab: BrowserTab) -> Text { tab.texts(css(".remark")).join("") }
 
 // Names the color that the slice's canvas has at a point.

@@ -1,4 +1,4 @@
-type Move = push(i16) | angle(i16, i16) | slide(i8, i8)
+import ./knife_moves { Move, moved }
 
 test "a pushed knife cuts farther from the viewer" {
   expect Knife {}.pushed_to(30.0).plane().point_at(1.0, 2.0) == Vector(1.0, 2.0, -30.0)
@@ -18,12 +18,7 @@ test "the pivot stays in the slice at any angle" (turn: i16, tilt: i16) {
 test "no run of moves loses the knife or its pivot" (moves: List<Move>) {
   var held = Knife {}
   for move in moves {
-    held = match move {
-      :push(depth) => held.pushed_to(F64(depth))
-      :angle(turn, tilt) => held.angled(F64(turn), F64(tilt))
-      :slide(right, up) => held.pivot_moved(F64(right), F64(up))
-    }
-
+    held = moved(held, move)
     expect held.depth().abs() < reach + 1e-6
     expect held.plane().locate(held.pivot).length() < reach + 1e-6
     expect held.turn.abs() <= 180.0 and held.tilt.abs() <= 180.0

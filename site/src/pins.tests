@@ -1,6 +1,5 @@
 import ./fruit/mold { Mold }
-
-const first = Melon.ripe(:box, 1)
+import ./fruit/samples { first_melon }
 
 fn tally_of(finds: [Find]) -> Tally {
   Tally.of_pins(finds.map(find => Pin { cut: Knife {}, find }))
@@ -21,10 +20,9 @@ test "every seed, pinned at three places from three angles, counts once" {
 
 test "a near miss slides in without leaving the slice, and a wide one finds nothing" {
   // The lowest chamber of the box ends 38.3 mm below the middle.
-  grown = Melon.ripe(:box, 1)
-  pin = aim(grown, Knife { pivot: Vector { y: -41.0 } }) else panic("missed")
+  pin = aim(first_melon, Knife { pivot: Vector { y: -41.0 } }) else panic("missed")
   expect pin.find == :chamber(0) and pin.cut.pivot.distance(Vector { y: -38.0 }) < 1e-9
-  expect aim(grown, Knife { pivot: Vector { y: -42.0 } }) is none
+  expect aim(first_melon, Knife { pivot: Vector { y: -42.0 } }) is none
 }
 
 test "at any angle, a pin slides at most 3 mm, and stays in the slice" (
@@ -32,10 +30,10 @@ test "at any angle, a pin slides at most 3 mm, and stays in the slice" (
   tilt: i16,
   id: u8,
 ) {
-  center = first.seeds.pockets[Int(id) % 105].center.point()
+  center = first_melon.seeds.pockets[Int(id) % 105].center.point()
   for mm in 0..12 {
     held = Knife { pivot: center }.angled(F64(turn), F64(tilt)).pivot_moved(F64(mm), 0.0)
-    pin = aim(first, held) else {
+    pin = aim(first_melon, held) else {
       expect mm > 4
       continue
     }
@@ -65,18 +63,17 @@ test "each kind of find has its own count" {
 }
 
 test "the thread joins pins in the tunnel's order, and breaks at a stretch that has none" {
-  grown = Melon.ripe(:box, 1)
-  path = grown.beads().map(bead => bead.center.point())
-  pivots = [path[30], path[110], grown.seeds.pockets[0].center.point(), path[5], path[12]]
-  placed = pivots.filter_map(pivot => aim(grown, Knife { pivot }))
-  expect thread(grown, placed) == [(path[5], path[12]), (path[12], path[30])]
-  expect thread(grown, []).is_empty()
+  path = first_melon.beads().map(bead => bead.center.point())
+  pivots = [path[30], path[110], first_melon.seeds.pockets[0].center.point(), path[5], path[12]]
+  placed = pivots.filter_map(pivot => aim(first_melon, Knife { pivot }))
+  expect thread(first_melon, placed) == [(path[5], path[12]), (path[12], path[30])]
+  expect thread(first_melon, []).is_empty()
 }
 
 test "the thread doesn't jump to the grub over a last stretch that has no pin" {
-  grown = Melon.ripe(:box, 1)
-  path = grown.beads().map(bead => bead.center.point())
-  placed =
-    [path[path.size - 25], path[path.size - 1]].filter_map(pivot => aim(grown, Knife { pivot }))
-  expect placed.map(pin => pin.find) == [:stretch(6), :grub] and thread(grown, placed).is_empty()
+  path = first_melon.beads().map(bead => bead.center.point())
+  pivots = [path[path.size - 25], path[path.size - 1]]
+  placed = pivots.filter_map(pivot => aim(first_melon, Knife { pivot }))
+  expect placed.map(pin => pin.find) == [:stretch(6), :grub]
+    and thread(first_melon, placed).is_empty()
 }

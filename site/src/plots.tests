@@ -1,5 +1,6 @@
 import ./fruit/samples { cat }
 import ./fruit/vector { Vector }
+import ./knife_moves { Move, moved }
 
 type Tab = Int where 0 <= it <= 2
 type Early = Int where 1 <= it <= 3
@@ -45,16 +46,14 @@ test "whatever tabs do that haven't heard from each other, a pin stays with its 
   }
 }
 
-type Move = push(i16) | angle(i16, i16) | slide(i8, i8) | glide(i8, i8, i8, share: u8)
+type Travel = by_hand(Move) | glide(i8, i8, i8, share: u8)
 
 // A hint faces the knife along a normal, which may be straight back or straight up.
-test "a pin reads back from wherever the knife can be moved" (moves: List<Move>) {
+test "a pin reads back from wherever the knife can be moved" (travels: List<Travel>) {
   var held = Knife {}, plots = Plots {}
-  for move in moves + [:glide(0, 0, -1, 255), :glide(0, 1, 0, 128)] {
-    held = match move {
-      :push(depth) => held.pushed_to(F64(depth))
-      :angle(turn, tilt) => held.angled(held.turn + F64(turn) / 10.0, held.tilt + F64(tilt) / 10.0)
-      :slide(right, up) => held.pivot_moved(F64(right), F64(up))
+  for travel in travels + [:glide(0, 0, -1, 255), :glide(0, 1, 0, 128)] {
+    held = match travel {
+      :by_hand(move) => moved(held, move)
       :glide(0, 0, 0, _) => Knife {}
       :glide(x, y, z, share) => {
         goal = Knife.facing(held.pivot, Vector(F64(x), F64(y), F64(z)).unit())

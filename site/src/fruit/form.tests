@@ -1,11 +1,11 @@
 import random
 import ./mold { reach }
-import ./samples { cog, forms, hard_shapes, shape_of }
+import ./samples { cog, forms, hard_shapes, random_way, shape_of }
 import ./shape { Handle, spoke }
 
 fn directions() -> List<Vector> {
   var rng = random.new(1)
-  List.filled_by(3000, _ => Vector(rng.normal(), rng.normal(), rng.normal()).unit())
+  List.filled_by(3000, _ => random_way(edit rng))
 }
 
 fn share_of_mold(form: Form, direction: Vector) -> F64 {

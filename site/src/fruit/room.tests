@@ -1,12 +1,12 @@
 import random
 import ./plan { is_under_rind }
-import ./samples { forms }
+import ./samples { forms, random_offset, random_way }
 import ./vector { Vector }
 
 test "the room round a spot is clear right out to its wall" {
   (form, zone) = (each(forms), each(Zone.all))
   var rng = random.new(1)
-  ways = List.filled_by(1500, _ => Vector(rng.normal(), rng.normal(), rng.normal()).unit())
+  ways = List.filled_by(1500, _ => random_way(edit rng))
   for way in ways {
     center = Spot.near(form.from_plan(way.times(1.3 * rng.float())))
     room = room_around(form, zone, center) else continue
@@ -50,7 +50,7 @@ test "a ball doesn't fit if it swallows a chamber, though its wall and its cente
 
 test "no place is nearer to a chamber than its gap says" {
   var rng = random.new(1)
-  places = List.filled_by(20_000, _ => Vector(rng.normal(), rng.normal(), rng.normal()).times(0.3))
+  places = List.filled_by(20_000, _ => random_offset(edit rng).times(0.3))
   hollow = places.filter(place => layer_at(place) is :chamber(_))
   expect hollow.size > 1000
   for place in places[..2000] {

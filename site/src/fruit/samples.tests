@@ -1,8 +1,13 @@
-// Mine has too many shapes to try them all. These are the ticket's, and the hardest to grow.
+// The melons, shapes and random choices that several files' tests share.
 import random { Rng }
 import ./form { Form }
+import ./melon { Melon }
 import ./mold { Mold }
 import ./shape { Handle, Shape, Twist }
+import ./vector { Vector }
+
+// This is the melon that a new visitor gets. Its first cut shows the fourth seed of each row.
+pub const first_melon = Melon.ripe(:box, 1)
 
 // The pattern of handles repeats round the clock.
 pub fn shape_of(pattern: [Handle], twist: Twist = 0) -> Shape {
@@ -11,6 +16,7 @@ pub fn shape_of(pattern: [Handle], twist: Twist = 0) -> Shape {
   shape
 }
 
+// Mine has too many shapes to try them all. These are a cat's head, and the hardest to grow.
 pub const cat = shape_of([80, 120, 100, 100, 100, 100, 100, 100, 100, 100, 100, 120])
 pub const beak = shape_of([80, 80, 80, 120, 80, 80, 80, 80, 80, 80, 80, 80], twist: 90)
 pub const smallest = shape_of([80])
@@ -34,3 +40,8 @@ pub fn random_shape(edit rng: Rng) -> Shape {
   degrees = [15 * rng.below(13) - 90, 180 * rng.below(2) - 90][rng.below(2)]
   shape_of(pattern, twist: Twist.of(degrees) else panic("no twist"))
 }
+
+// This is as likely to point one way as any other, and is seldom longer than 3.
+pub fn random_offset(edit rng: Rng) -> Vector { Vector(rng.normal(), rng.normal(), rng.normal()) }
+
+pub fn random_way(edit rng: Rng) -> Vector { random_offset(edit rng).unit() }

@@ -2,7 +2,7 @@ import ./melon { last_number }
 import ./mold { Mold }
 import ./plan
 import ./room { fits, layer_of }
-import ./samples { random_shape }
+import ./samples { random_shape, random_way }
 
 fn sown_in(mold: Mold, number: Int) -> Seeds {
   var rng = random.new(number)
@@ -10,11 +10,11 @@ fn sown_in(mold: Mold, number: Int) -> Seeds {
 }
 
 test "every row has its seven seeds, and each is centered in the flesh" {
-  shape = each(Mold.all)
-  seeds = sown_in(shape, each(1..=10))
+  mold = each(Mold.all)
+  seeds = sown_in(mold, each(1..=10))
   for row in 0..row_count { expect seeds.all.count(seed => seed.row == row) == 7 }
   for pocket in seeds.pockets {
-    expect plan.layer_at(Form { mold: shape }.to_plan(pocket.center.point())) == :flesh
+    expect plan.layer_at(Form { mold }.to_plan(pocket.center.point())) == :flesh
   }
 }
 
@@ -38,7 +38,7 @@ test "a seed's coat is inside its pocket, so none of it is clipped" {
   var rng = random.new(1)
   for id, pocket in seeds.pockets {
     for _ in 0..30 {
-      edge = Vector(rng.normal(), rng.normal(), rng.normal()).unit().times(pocket.radius_mm())
+      edge = random_way(edit rng).times(pocket.radius_mm())
       expect seeds.level(id, Spot.near(pocket.center.point().plus(edge))) > 1.0
     }
   }
@@ -64,7 +64,7 @@ fn husk(seeds: Seeds, id: Size) -> List<Ball> {
 fn spot_on_coat(seeds: Seeds, id: Size, edit rng: Rng) -> Spot {
   pocket = seeds.pockets[id]
   var inside = pocket.center.point()
-  var step = Vector(rng.normal(), rng.normal(), rng.normal()).unit().times(pocket.radius_mm())
+  var step = random_way(edit rng).times(pocket.radius_mm())
   for _ in 0..10 {
     step = step.times(0.5)
     if seeds.level(id, Spot.near(inside.plus(step))) <= 1.0 { inside = inside.plus(step) }
@@ -87,11 +87,11 @@ test "a seed is all inside its husk" {
 
 test "the whole of every seed is in the flesh, in every ripe melon" {
   set_time_limit(5m)
-  shape = each(Mold.all)
+  mold = each(Mold.all)
   for number in 1..=last_number {
-    seeds = sown_in(shape, number)
+    seeds = sown_in(mold, number)
     for id in 0..seeds.all.size {
-      strays = husk(seeds, id).filter(part => not fits(Form { mold: shape }, :under_rind, part))
+      strays = husk(seeds, id).filter(part => not fits(Form { mold }, :under_rind, part))
       expect (number, id, strays) == (number, id, [])
     }
   }
@@ -99,9 +99,9 @@ test "the whole of every seed is in the flesh, in every ripe melon" {
 
 test "the seeds stay in the flesh while the fruit swells" {
   set_time_limit(2m)
-  shape = each(Mold.all)
+  mold = each(Mold.all)
   for number in 1..=last_number {
-    form = Form { mold: shape, ripeness: F64(number - 1) / F64(last_number) }
+    form = Form { mold, ripeness: F64(number - 1) / F64(last_number) }
     var rng = random.new(number)
     seeds = Seeds.sown(form, edit rng)
     expect seeds.all.size == 105

@@ -1,5 +1,5 @@
 import random
-import ../fruit/samples { forms }
+import ../fruit/samples { forms, random_offset, random_way }
 
 fn seen_at(point: Vector, melon: Melon, knife: Knife) -> Color {
   camera = camera_for(knife.plane())
@@ -29,7 +29,7 @@ test "in every mold, and at any angle, all of the cut face has the slice's color
   var rng = random.new(1)
   for level in [0.3, 0.6, 0.9, 0.99, 0.999] {
     for _ in 0..400 {
-      way = Vector(rng.normal(), rng.normal(), rng.normal()).unit()
+      way = random_way(edit rng)
       spot = Spot.near(grown.form.from_plan(way.times(level)))
       cut = Knife { pivot: spot.point(), turn: 360.0 * rng.float(), tilt: 360.0 * rng.float() }
       expect seen_at(spot.point(), grown, cut) == color_at(grown, grown.form.mold.flesh(), spot)
@@ -61,7 +61,7 @@ test "at any angle, all that's solid beside the cut face is skin, or the hole in
 
     cut = Knife { turn, tilt }.pushed_to(160.0 * rng.float() - 80.0)
     (plane, sight) = (cut.plane(), camera_for(cut.plane()).normal)
-    point = Vector(rng.normal(), rng.normal(), rng.normal()).times(50.0)
+    point = random_offset(edit rng).times(50.0)
     on_blade = point.minus(sight.times(plane.locate(point).z / sight.dot(plane.normal)))
     if grown.form.level(on_blade) <= 1.0 { continue }
     seen = seen_at(point, grown, cut)
@@ -121,7 +121,7 @@ test "in every mold and at any cut, the skin is dark only where the tunnel reall
 
     // Half of these look at the first beads, which are nearest to the skin.
     bead = grown.beads()[rng.below([20, grown.beads().size][rng.below(2)])]
-    point = bead.center.point().plus(Vector(rng.normal(), rng.normal(), rng.normal()).times(2.0))
+    point = bead.center.point().plus(random_offset(edit rng).times(2.0))
     if seen_at(point, grown, cut) != mouth_color { continue }
     expect first_fruit(point, form, cut.plane()) is some(skin) and is_at_tunnel(grown, skin)
     mouths += 1

@@ -1,7 +1,9 @@
 import json
 import random
 import test_tabs { BrowserTab, css, wait }
-import ../helpers { click_slice, color_seen, counts, open_ripe, open_saved, readings, ripen, said }
+import ../helpers {
+  click_slice, color_seen, counts, melon_shown, open_ripe, open_saved, readings, ripen, said,
+}
 
 with test_tabs
 
@@ -142,8 +144,6 @@ const choice_damaged = `{"last_chosen":"banana","by_mold":{"box":` + sound_entry
 const star_lost = "Part of your saved hunt couldn't be read, so Star has started afresh."
 const all_lost = "Your saved hunt couldn't be read, so every mold has started afresh."
 
-fn melon_shown(tab: BrowserTab) -> Text { "{tab.texts(css(".specimen"))[0]}, {counts(tab)[1]}" }
-
 fn loss_told(tab: BrowserTab) -> Text { tab.texts(css(".loss p")).join("") }
 
 test "a damaged Star costs Box nothing, and the page says so until it's dismissed" {
@@ -195,15 +195,15 @@ test "whichever entries are damaged, and however, just those molds are lost, and
   set_time_limit(5m)
   var rng = random.new(each(0..12)), entries = List<Text>(), wanted = List<Plot>()
   kinds = each(4, spoilings.size)
-  for shape in Mold.all {
+  for mold in Mold.all {
     (number, turn) = (2 + rng.below(98), rng.float())
     (from, to) = spoilings[kinds - 1 - rng.below(4)]
     is_damaged = rng.below(3) == 0
-    rest = if shape == :mine { ", {cat_design}," } else { "," }
+    rest = if mold == :mine { ", {cat_design}," } else { "," }
     entry = json.fill(`{"number": ?, "pinned": [{"turn": ?}]}`, number, turn).replace(",", rest)
     whole = Plot { ..json.decode<Plot>(entry), number, pinned: [Knife { turn }] }
-    entries.push("\"{shape.name}\":{if is_damaged { entry.replace(from, to) } else { entry }}")
-    wanted.push(if is_damaged { Plot.fresh(shape) } else { whole })
+    entries.push("\"{mold.name}\":{if is_damaged { entry.replace(from, to) } else { entry }}")
+    wanted.push(if is_damaged { Plot.fresh(mold) } else { whole })
   }
 
   save = `{"last_chosen":"twist","by_mold":{` + entries.join(",") + `}}`
@@ -211,8 +211,8 @@ test "whichever entries are damaged, and however, just those molds are lost, and
   expect melon_shown(tab).starts_with("Twist melon no. {wanted[Int(Mold.twist)].number},")
   tab.click("Twist")
   written = json.decode<Plots>(tab.stored(:local, "plots") else panic("nothing is saved"))
-  expect Mold.all.map(shape => written.plot(shape)) == wanted
-  expect Mold.all.map(shape => loss_told(tab).contains(shape.label))
+  expect Mold.all.map(mold => written.plot(mold)) == wanted
+  expect Mold.all.map(mold => loss_told(tab).contains(mold.label))
     == wanted.map(kept => kept.number == 1)
   if wanted.any(kept => kept.number == 1) { expect tab.stored(:local, "plots.unread") == save }
 }

@@ -1,16 +1,13 @@
 import random
 import test_tabs { css, open_tab, wait }
-import ../fruit/melon { Melon }
+import ../fruit/samples { first_melon }
 import ../helpers { click_point, click_slice, color_seen, counts, open_ripe, readings, ripen, said }
 
 with test_tabs
 
-// This is the melon that a new visitor gets. Its first cut shows the fourth seed of each row.
-const first = Melon.ripe(:box, 1)
-
 test "a seed that's pinned from the front and from the side counts once" {
   set_time_limit(2m)
-  seed = first.seeds.pockets[17].center.point()
+  seed = first_melon.seeds.pockets[17].center.point()
   tab = open_ripe()
   expect color_seen(tab, seed.x, seed.y - 2.0) == "dark"
   click_slice(tab, seed.x, seed.y - 2.0)
@@ -35,7 +32,7 @@ test "a double click leaves one pin, and flesh, rind and air take none" {
 test "a pin stays in the fruit when the knife moves on" {
   set_time_limit(2m)
   tab = open_ripe()
-  click_point(tab, first.seeds.pockets[3].center.point())
+  click_point(tab, first_melon.seeds.pockets[3].center.point())
   tab.type("Push", "20")
   expect tab.count(css(".board .pin, .halo")) == 0 and tab.count(css(".far-pin")) == 1
   tab.type("Push", "0")
@@ -56,7 +53,7 @@ test "a find lasts until its last pin is pulled" {
 test "a pin from a new angle is the last pin, even where there's one already" {
   set_time_limit(2m)
   tab = open_ripe()
-  click_point(tab, first.seeds.pockets[17].center.point())
+  click_point(tab, first_melon.seeds.pockets[17].center.point())
   click_slice(tab, 0.0, -22.0)
   tab.click("Go back to seed 18")
   wait(2s)
@@ -115,7 +112,7 @@ test "the mouth is pointed out until it's pinned" {
   set_time_limit(2m)
   tab = open_ripe()
   expect tab.count(css(".mouth")) == 1
-  click_point(tab, first.beads()[2].center.point())
+  click_point(tab, first_melon.beads()[2].center.point())
   expect tab.count(css(".mouth")) == 0 and counts(tab)[0] == "1 of 8"
 }
 

@@ -1,5 +1,5 @@
 import test_tabs { BrowserTab, css, wait }
-import ../fruit/melon { Melon }
+import ../fruit/samples { first_melon }
 import ../helpers { click_point, click_slice, counts, open_ripe, said }
 
 with test_tabs
@@ -14,7 +14,7 @@ fn click_pivot(tab: BrowserTab) {
 test "the hints lead from the rind to the grub" {
   set_time_limit(5m)
   tab = open_ripe()
-  click_point(tab, Melon.ripe(:box, 1).seeds.pockets[3].center.point())
+  click_point(tab, first_melon.seeds.pockets[3].center.point())
   for stretch in 1..=9 {
     expect tab.is_visible(if stretch <= 8 { "Next: stretch {stretch}" } else { "Next: the grub" })
     expect counts(tab)[0] == "{stretch - 1} of 8" and tab.count(css(".route")) == 0
@@ -24,7 +24,7 @@ test "the hints lead from the rind to the grub" {
   }
 
   // The beads are 2 mm apart, and the den is 8.8 mm past the last of the others.
-  cm = ((Melon.ripe(:box, 1).beads().size - 2) * 20 + 88 + 50) / 100
+  cm = ((first_melon.beads().size - 2) * 20 + 88 + 50) / 100
   expect tab.is_visible("You followed {cm} cm of tunnel, and have 104 seeds left to find.")
   expect said(tab) == "That's the whole trail, from the rind to the grub."
   expect tab.count(css(".cutaway .thread")) == 8 and tab.count(css(".route")) == 1

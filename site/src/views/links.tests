@@ -1,6 +1,8 @@
 import json
 import test_tabs { BrowserTab, TestColor, css, open_blank_tab, open_tab, wait }
-import ../helpers { click_slice, color_seen, counts, open_saved, readings, ripen, said }
+import ../helpers {
+  click_slice, color_seen, counts, melon_shown, open_saved, readings, ripen, said,
+}
 import ../plots { Plots }
 
 with test_tabs
@@ -98,8 +100,6 @@ const bad_link = "That link doesn't name a melon."
 
 const star_pinned =
   `{"last_chosen":"heart","by_mold":{"star":{"number":5,"pinned":[{"pivot":{"y":-22}}]}}}`
-
-fn melon_shown(tab: BrowserTab) -> Text { "{tab.texts(css(".specimen"))[0]}, {counts(tab)[1]}" }
 
 fn is_mouth_near(tab: BrowserTab, right: F64, up: F64) -> Bool {
   transform = tab.attribute(css(".mouth"), "transform") else panic("there's no mouth")

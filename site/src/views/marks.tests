@@ -1,14 +1,12 @@
 import json
 import test_tabs { BoundingBox, BrowserTab, css, wait }
-import ../fruit/melon { Melon }
+import ../fruit/samples { first_melon }
 import ../helpers { click_point, click_slice, color_seen, open_ripe, open_saved, readings }
 import ../knife { Knife }
 import ../paint/outside { camera_for }
 import ../plots { Plot, Plots }
 
 with test_tabs
-
-const first = Melon.ripe(:box, 1)
 
 fn thread_end(tab: BrowserTab, name: Str) -> F64? {
   (try tab.attribute(css(".board .thread"), name)).to_float()?.round()
@@ -53,7 +51,7 @@ test "a cut that faces away shows its flesh from outside, with the pin's dot on 
 
 test "the thread runs from the pin that's nearer the rind to the deeper one" {
   set_time_limit(2m)
-  (outer, inner) = (first.beads()[2].center.point(), first.beads()[6].center.point())
+  (outer, inner) = (first_melon.beads()[2].center.point(), first_melon.beads()[6].center.point())
   tab = open_ripe()
   for point in [inner, outer] { click_slice(tab, point.x.round(), point.y.round()) }
   for (name, wanted) in [("x1", outer.x), ("y1", -outer.y), ("x2", inner.x), ("y2", -inner.y)] {
@@ -63,7 +61,7 @@ test "the thread runs from the pin that's nearer the rind to the deeper one" {
 
 test "a pinned seed gets its own ring, and lights its own token" {
   set_time_limit(2m)
-  seed = first.seeds.pockets[24].center.point()
+  seed = first_melon.seeds.pockets[24].center.point()
   tab = open_ripe()
   click_slice(tab, seed.x + 1.0, seed.y)
   expect tab.attribute(css(".halo"), "transform") == move_to(seed)
@@ -108,7 +106,7 @@ test "when the hunt ends, the marks leave the grub in plain view, and its pin is
   for name in each("p", "k k p").words() { tab.press(name) }
   wait(1s)
   expect readings(tab) == ["66 mm", "0°", "0°"]
-  den = first.beads()[first.beads().size - 1].center.point()
+  den = first_melon.beads()[first_melon.beads().size - 1].center.point()
   expect color_seen(tab, den.x, den.y - 4.8) == "pale"
   expect tab.attribute(css(".board .den-ring"), "transform") == move_to(den)
   ring = tab.bounding_box(css(".board .den-ring"))
@@ -141,7 +139,7 @@ test "when the hunt ends, the marks leave the grub in plain view, and its pin is
 
 test "a pin just outside the den leans clear of it, whichever side it's seen on" {
   set_time_limit(2m)
-  path = first.beads().map(bead => bead.center.point())
+  path = first_melon.beads().map(bead => bead.center.point())
   (door, den) = (path[path.size - 5], path[path.size - 1])
   var saved = Plots {}
   for pivot in List.filled_by(7, i => path[path.size * (2 * i + 1) / 16]) + [den] {

@@ -1,6 +1,6 @@
 import random
 import test_tabs { BrowserTab, css, wait }
-import ../fruit/melon { Melon }
+import ../fruit/samples { first_melon }
 import ../helpers { board, click_slice, counts, open_saved }
 import ../paint/inside { color_at }
 import ../paint/slice { spot_under }
@@ -44,14 +44,12 @@ test "a pin and the crosshair's keys leave both pictures sharp, and a push chang
   for i, scene in Scene.all { expect sample(tab, scene) != before[i] }
 }
 
-const first = Melon.ripe(:box, 1)
-
 // Whether some pixels of the sharp slice are exactly those of this cut.
 fn shows(tab: BrowserTab, cut: Knife) -> Bool {
   scale = tab.bounding_box(css("#slice")).width / 889.0
   [300, 400, 500, 600].all(at => {
     seen = tab.color_at(css("#slice"), (F64(at) + 0.5) * scale, (F64(at) + 0.5) * scale)
-    wanted = color_at(first, :red, spot_under(cut.plane(), 889, 890 * at)).pixel()
+    wanted = color_at(first_melon, :red, spot_under(cut.plane(), 889, 890 * at)).pixel()
     seen.r + 256 * seen.g + 65536 * seen.b == Int(wanted & 0xffffff)
   })
 }
@@ -68,7 +66,7 @@ test "in any cut, nothing that stays in it blurs a picture, and at rest the slic
 
   wait(1s)
 
-  seed = first.seeds.pockets
+  seed = first_melon.seeds.pockets
     .map(pocket => cut.plane().locate(pocket.center.point()))
     .sorted_by(at => at.z.abs())[0]
   always(

@@ -1,6 +1,6 @@
 import test_tabs { BrowserTab, css, wait }
 import ../fruit/samples { beak, cat, cog, largest, notched, smallest }
-import ../helpers { click_slice, color_seen, counts, open_saved, readings, said }
+import ../helpers { click_slice, color_seen, counts, melon_shown, open_saved, readings, said }
 
 with test_tabs
 
@@ -15,8 +15,6 @@ fn handles(tab: BrowserTab) -> List<Int> {
 }
 
 fn reading(tab: BrowserTab) -> Text { tab.texts(css(".dial text")).join(", ") }
-
-fn melon_shown(tab: BrowserTab) -> Text { "{tab.texts(css(".specimen"))[0]}, {counts(tab)[1]}" }
 
 fn drag(tab: BrowserTab, hour: Int, from: Int, to: Int) {
   angle = F64(30 * hour).to_radians()
