@@ -1,5 +1,7 @@
+import json
 import test_tabs { BrowserTab, css, open_blank_tab, open_tab, wait }
 import ./fruit/vector { Vector }
+import ./plots { Plots }
 
 // The marks cover the slice, and their coordinates are millimeters from its middle.
 pub const board = css(".board .marks")
@@ -49,4 +51,8 @@ pub fn color_seen(tab: BrowserTab, right: F64, up: F64) -> Text {
   if color.r > 200 and color.b < 130 { return "yellow" }
   if color.g > color.r + 10 { return "green" }
   if color.r < 200 { "dark" } else { "pale" }
+}
+
+pub fn plots_in(tab: BrowserTab) -> Plots {
+  json.decode<Plots>(tab.stored(:local, "plots") else panic("nothing is saved"))
 }

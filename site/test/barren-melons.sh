@@ -12,13 +12,18 @@ sed 's/if seeds.all.size != seed_count/& or number == 3 or shape.twist_degrees =
 
 cat > "$copy/site/src/barren.tests" <<'TESTS'
 import test_tabs { css, wait }
+import ./fruit/melon { Number }
+import ./fruit/samples { shape_of }
 import ./helpers { click_slice, color_seen, counts, open_saved, said }
+import ./sample_saves { mine_saved }
 
 with test_tabs
 
-const save = `{"last_chosen":"mine","by_mold":{"mine":{"number":2,"pinned":[{"pivot":{"y":-25}}],`
-  + `"design":{"shape":{"handles":[90,90,90,90,90,90,90,90,90,90,90,90],"twist_degrees":0},`
-  + `"flesh":"red"}}}}`
+fn save_at(number: Number) -> Text {
+  mine_saved(number, shape_of([90]), is_pinned: true, last_chosen: :mine)
+}
+
+const save = save_at(2)
 
 test "a shape or a next melon that can't be grown is refused, and nothing is lost" {
   set_time_limit(3m)
@@ -47,7 +52,7 @@ test "a link to a melon that can't be grown is refused, and nothing is lost" {
 
 test "a saved melon that can't be grown shows no fruit and keeps its pins, until she replaces it" {
   set_time_limit(3m)
-  barren = save.replace(`"number":2`, `"number":3`)
+  barren = save_at(3)
   tab = open_saved(each(save, barren))
   tab.store(:local, "plots", barren)
   wait(1s)

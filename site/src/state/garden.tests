@@ -1,8 +1,14 @@
 import json
 import random
 import test_tabs { BrowserTab, css, wait }
+import ../fruit/samples { cat }
+import ../fruit/vector { Vector }
 import ../helpers {
-  click_slice, color_seen, counts, melon_shown, open_ripe, open_saved, readings, ripen, said,
+  click_slice, color_seen, counts, melon_shown, open_ripe, open_saved, plots_in, readings, ripen,
+  said,
+}
+import ../sample_saves {
+  first_mine_save, first_version_save, pinned_plot, save_of, shapeless_mine_save,
 }
 
 with test_tabs
@@ -62,14 +68,14 @@ test "agreeing to replace one melon doesn't replace the next, which another tab 
 }
 
 // A tab that's frozen doesn't hear what another one saves.
-fn save_unheard(tab: BrowserTab, box: Str) {
-  tab.store(:local, "plots", `{"by_mold":{"box":` + box + `}}`, is_heard: false)
+fn save_unheard(tab: BrowserTab, box: Plot) {
+  tab.store(:local, "plots", save_of([(:box, box)]), is_heard: false)
 }
 
 test "growing a new melon asks first about pins that this tab hadn't heard of" {
   set_time_limit(2m)
   tab = open_ripe()
-  save_unheard(tab, `{"number":1,"pinned":[{"pivot":{"y":-22}}]}`)
+  save_unheard(tab, pinned_plot(1))
   tab.click("New melon")
   expect tab.texts(css(".specimen")) == ["Box melon no. 1"] and counts(tab)[1] == "1 of 3"
   tab.click("Grow it")
@@ -79,10 +85,10 @@ test "growing a new melon asks first about pins that this tab hadn't heard of" {
 test "a tab that still shows the old melon neither pins the new one nor pulls its pins" {
   set_time_limit(2m)
   tab = open_ripe()
-  save_unheard(tab, `{"number":1,"pinned":[{"pivot":{"y":-22}}]}`)
+  save_unheard(tab, pinned_plot(1))
   tab.reload()
   ripen()
-  save_unheard(tab, `{"number":2,"pinned":[{"pivot":{"y":-22}}]}`)
+  save_unheard(tab, pinned_plot(2))
   if each(true, false) { click_slice(tab, 22.0, 13.0) } else { tab.click("Pull out the last pin") }
   expect tab.texts(css(".specimen")) == ["Box melon no. 2"] and counts(tab)[1] == "1 of 3"
 }
@@ -108,24 +114,10 @@ test "the page works on when what's saved can't be read" {
   expect tab.texts(css(".specimen")) == ["Box melon no. 1"] and counts(tab)[1] == "1 of 3"
 }
 
-// This is how the first version of the page saved a pin.
-fn saved_pin(x: F64, y: F64, z: F64) -> Text {
-  `{"pivot":{"x":` + "{x}" + `,"y":` + "{y}" + `,"z":` + "{z}" + `},"turn":20,"tilt":-5}`
-}
-
 test "a save from the first version still has its finds" {
   set_time_limit(2m)
-  pinned = [
-    saved_pin(55.64, -15.46, 43.84),
-    saved_pin(57.61, -35.7, -53.58),
-    saved_pin(37.25, -9.47, 34.83),
-  ].join(",")
   tab = open_ripe()
-  tab.store(
-    :local,
-    "plots",
-    `{"last_chosen":"star","by_mold":{"star":{"number":76,"pinned":[` + pinned + `]}}}`,
-  )
+  tab.store(:local, "plots", first_version_save)
   tab.reload()
   ripen()
   expect tab.texts(css(".specimen")) == ["Star melon no. 76"] and tab.count(css(".found")) == 3
@@ -135,12 +127,12 @@ test "a save from the first version still has its finds" {
   expect readings(tab) == ["-46 mm", "20°", "-5°"]
 }
 
-const sound_entry = `{"number":2,"pinned":[{"pivot":{"y":-22}}]}`
+const star_damaged = json.fill(
+  `{"last_chosen": "box", "by_mold": {"box": ?, "star": {"number": 1000}}}`,
+  pinned_plot(2),
+)
 
-const star_damaged =
-  `{"last_chosen":"box","by_mold":{"box":` + sound_entry + `,"star":{"number":1000}}}`
-
-const choice_damaged = `{"last_chosen":"banana","by_mold":{"box":` + sound_entry + `}}`
+const choice_damaged = json.fill(`{"last_chosen": "banana", "by_mold": {"box": ?}}`, pinned_plot(2))
 const star_lost = "Part of your saved hunt couldn't be read, so Star has started afresh."
 const all_lost = "Your saved hunt couldn't be read, so every mold has started afresh."
 
@@ -191,6 +183,20 @@ const spoilings = [
   (`{"number"`, `"number"`),
 ]
 
+// This ends with its pins, so that each of those spoilings finds its place in it.
+fn entry_of(mold: Mold, number: Number, turn: F64) -> Text {
+  if mold != :mine {
+    return json.fill(`{"number": ?, "pinned": [{"turn": ?}]}`, number, turn)
+  }
+
+  json.fill(
+    `{"number": ?, "design": {"shape": {"handles": ?, "twist_degrees": 0}, "flesh": "yellow"}, "pinned": [{"turn": ?}]}`,
+    number,
+    cat.handles,
+    turn,
+  )
+}
+
 test "whichever entries are damaged, and however, just those molds are lost, and each is named" {
   set_time_limit(5m)
   var rng = random.new(each(0..12)), entries = List<Text>(), wanted = List<Plot>()
@@ -199,18 +205,18 @@ test "whichever entries are damaged, and however, just those molds are lost, and
     (number, turn) = (2 + rng.below(98), rng.float())
     (from, to) = spoilings[kinds - 1 - rng.below(4)]
     is_damaged = rng.below(3) == 0
-    rest = if mold == :mine { ", {cat_design}," } else { "," }
-    entry = json.fill(`{"number": ?, "pinned": [{"turn": ?}]}`, number, turn).replace(",", rest)
+    entry = entry_of(mold, number, turn)
     whole = Plot { ..json.decode<Plot>(entry), number, pinned: [Knife { turn }] }
     entries.push("\"{mold.name}\":{if is_damaged { entry.replace(from, to) } else { entry }}")
     wanted.push(if is_damaged { Plot.fresh(mold) } else { whole })
   }
 
+  // No encoder would write these entries, so they're joined by hand.
   save = `{"last_chosen":"twist","by_mold":{` + entries.join(",") + `}}`
   tab = open_saved(save)
   expect melon_shown(tab).starts_with("Twist melon no. {wanted[Int(Mold.twist)].number},")
   tab.click("Twist")
-  written = json.decode<Plots>(tab.stored(:local, "plots") else panic("nothing is saved"))
+  written = plots_in(tab)
   expect Mold.all.map(mold => written.plot(mold)) == wanted
   expect Mold.all.map(mold => loss_told(tab).contains(mold.label))
     == wanted.map(kept => kept.number == 1)
@@ -236,7 +242,7 @@ test "dismissing a loss first of all keeps the damaged text, and a later loss is
 test "a tab that hadn't heard of the damage keeps the other molds too, and tells of the loss" {
   set_time_limit(2m)
   (save, told) = each((star_damaged, star_lost), (choice_damaged, ""))
-  tab = open_saved(`{"by_mold":{"box":` + sound_entry + `}}`)
+  tab = open_saved(save_of([(:box, pinned_plot(2))]))
   tab.store(:local, "plots", save, is_heard: false)
   click_slice(tab, 22.0, 13.0)
   expect melon_shown(tab) == "Box melon no. 2, 2 of 3" and loss_told(tab) == told
@@ -295,19 +301,9 @@ test "with no save, Mine is red, 200 mm across and 160 mm deep" {
   for right in [0.0, 30.0, 60.0, 90.0] { expect color_seen(tab, right, 0.0) == "clear" }
 }
 
-// This is how the first version that had Mine saved it.
-const cat_design = `"design":{"shape":{"handles":[80,120,100,100,100,100,100,100,100,100,100,120],`
-  + `"twist_degrees":0},"flesh":"yellow"}`
-
-const cat_saved = `{"last_chosen":"mine","by_mold":{"box":`
-  + sound_entry
-  + `,"mine":{"number":3,"pinned":[{"pivot":{"y":-25}}],`
-  + cat_design
-  + `}}}`
-
 test "Mine comes back in its saved shape and color, which a new melon keeps" {
   set_time_limit(2m)
-  tab = open_saved(cat_saved)
+  tab = open_saved(first_mine_save)
   expect melon_shown(tab) == "Mine melon no. 3, 1 of 3" and loss_told(tab) == ""
   tab.click("New melon")
   tab.click("Grow it")
@@ -317,14 +313,15 @@ test "Mine comes back in its saved shape and color, which a new melon keeps" {
 
 test "a shape that's damaged, or that an older tab has dropped, costs Mine alone" {
   set_time_limit(2m)
-  (from, to) = each(
-    ("[80,", "[500,"),
-    ("[80,", "[83,"),
-    ("[80,", "["),
-    (`degrees":0`, `degrees":100`),
-    ("," + cat_design, ""),
+  save = each(
+    first_mine_save.replace("[80,", "[500,"),
+    first_mine_save.replace("[80,", "[83,"),
+    first_mine_save.replace("[80,", "["),
+    first_mine_save.replace(`degrees":0`, `degrees":100`),
+    shapeless_mine_save,
   )
-  tab = open_saved(cat_saved.replace(from, to))
+
+  tab = open_saved(save)
   expect loss_told(tab) == "Part of your saved hunt couldn't be read, so Mine has started afresh."
   expect melon_shown(tab) == "Mine melon no. 1, 0 of 3" and color_seen(tab, 0.0, 45.0) == "red"
   expect color_seen(tab, 58.0, 101.0) == "clear" and color_seen(tab, 0.0, 97.0) != "clear"
@@ -334,8 +331,8 @@ test "a shape that's damaged, or that an older tab has dropped, costs Mine alone
 
 test "a tab that hasn't heard of Mine's new shape doesn't pin it, pull its pins or replace it" {
   set_time_limit(2m)
-  tab = open_saved(cat_saved.replace("[80,", "[85,"))
-  tab.store(:local, "plots", cat_saved, is_heard: false)
+  tab = open_saved(first_mine_save.replace("[80,", "[85,"))
+  tab.store(:local, "plots", first_mine_save, is_heard: false)
   match each(0..3) {
     0 => click_slice(tab, 22.0, 13.0)
     1 => tab.click("Pull out the last pin")
@@ -368,10 +365,6 @@ fn carry_out(deed: Deed, tab: BrowserTab, mold: Mold) {
   }
 }
 
-fn plots_in(tab: BrowserTab) -> Plots {
-  json.decode<Plots>(tab.stored(:local, "plots") else panic("nothing is saved"))
-}
-
 // The busy tab is in a browser of its own, so that it saves without having heard from the other.
 test "whatever a tab has just done outlasts the save of a tab that was too busy to hear of it" {
   set_time_limit(5m)
@@ -384,7 +377,7 @@ test "whatever a tab has just done outlasts the save of a tab that was too busy 
     (Deed.reshape, Deed.pull),
   )
 
-  save = `{"by_mold":{"box":` + sound_entry + `,"globe":` + sound_entry + `}}`
+  save = save_of([(:box, pinned_plot(2)), (:globe, pinned_plot(2))])
   (tab, busy) = (open_saved(save), open_saved(save, browser: "busy"))
   carry_out(deed, tab, :box)
   carry_out(busy_deed, busy, :globe)
@@ -414,15 +407,16 @@ test "a tab that has heard of a change may undo it at once" {
 
 test "a pin with a bad number costs its mold's entry, and no other" {
   set_time_limit(2m)
+  pivot = Vector { y: -22.0 }
   pin = each(
-    `{"pivot":{"y":-22},"turn":"NaN"}`,
-    `{"pivot":{"y":-22},"turn":1e300}`,
-    `{"pivot":{"y":-22},"tilt":180.5}`,
-    `{"pivot":{"y":"NaN"}}`,
+    Knife { pivot, turn: F64.nan() },
+    Knife { pivot, turn: 1e300 },
+    Knife { pivot, tilt: 180.5 },
+    Knife { pivot: Vector { y: F64.nan() } },
   )
 
-  star = `{"number":1,"pinned":[{"pivot":{"y":-22},"turn":-180,"tilt":180}]}`
-  save = `{"by_mold":{"box":{"number":2,"pinned":[` + pin + `]},"star":` + star + `}}`
+  star = Plot { pinned: [Knife { pivot, turn: -180.0, tilt: 180.0 }] }
+  save = save_of([(:box, Plot { number: 2, pinned: [pin] }), (:star, star)])
   tab = open_saved(save)
   expect melon_shown(tab) == "Box melon no. 1, 0 of 3" and tab.count(css(".dot")) == 0
   expect loss_told(tab) == "Part of your saved hunt couldn't be read, so Box has started afresh."

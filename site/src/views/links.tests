@@ -1,19 +1,21 @@
 import json
 import test_tabs { BrowserTab, TestColor, css, open_blank_tab, open_tab, wait }
+import ../fruit/samples { cat, shape_of }
+import ../fruit/shape { Shape, starting_shape }
 import ../helpers {
-  click_slice, color_seen, counts, melon_shown, open_saved, readings, ripen, said,
+  click_slice, color_seen, counts, melon_shown, open_saved, plots_in, readings, ripen, said,
 }
 import ../plots { Plots }
+import ../sample_saves { mine_saved, pinned_plot, save_of }
 
 with test_tabs
 
 const cat_link =
   "/?mold=mine&no=2&handles=80,120,100,100,100,100,100,100,100,100,100,120&twist=-30&flesh=yellow"
 
-const cat_saved = `{"last_chosen":"mine","by_mold":{"mine":{"number":2,`
-  + `"pinned":[{"pivot":{"y":-25}}],"design":{"shape":{`
-  + `"handles":[80,120,100,100,100,100,100,100,100,100,100,120],"twist_degrees":-30},`
-  + `"flesh":"yellow"}}}}`
+// This has the melon that cat_link names, with a pin in it.
+const cat_saved =
+  mine_saved(2, Shape { ..cat, twist_degrees: -30 }, :yellow, is_pinned: true, last_chosen: :mine)
 
 // What "Copy link" copies, from the path on.
 fn copy_link(tab: BrowserTab) -> Text {
@@ -98,8 +100,7 @@ test "on a phone, Copy link takes a tap or the keys, and leaves the slice and Pu
 const star_link = "/?mold=star&no=12"
 const bad_link = "That link doesn't name a melon."
 
-const star_pinned =
-  `{"last_chosen":"heart","by_mold":{"star":{"number":5,"pinned":[{"pivot":{"y":-22}}]}}}`
+const star_pinned = save_of([(:star, pinned_plot(5))], last_chosen: :heart)
 
 fn is_mouth_near(tab: BrowserTab, right: F64, up: F64) -> Bool {
   transform = tab.attribute(css(".mouth"), "transform") else panic("there's no mouth")
@@ -271,47 +272,24 @@ test "a link opens even when nothing can be saved" {
   expect copy_link(tab) == cat_link and tab.has_text(css("body"), "couldn't be saved")
 }
 
-const spiky = "120,80,120,80,120,80,120,80,120,80,120,80"
-const spiky_link = "/?mold=mine&no=7&handles={spiky}&twist=90&flesh=red"
-const cat_ears = "90,120,100,100,95,90,90,90,95,100,100,120"
-const round = ["100"; 12].join(",")
+const spiky = shape_of([120, 80], twist: 90)
+
+const spiky_link =
+  "/?mold=mine&no=7&handles=120,80,120,80,120,80,120,80,120,80,120,80&twist=90&flesh=red"
+
+const her_shape = shape_of([90, 120, 100, 100, 95, 90, 90, 90, 95, 100, 100, 120])
 const shape_goes = "Your shape for Mine will be gone, and so will the melon that grew in it."
 const both_go = "Your shape for Mine will be gone, and so will its melon and its pins."
 const pins_go = "The melon that's in Mine now will be gone, and so will its pins."
 
-fn mine_saved(
-  number: Int,
-  handles: Str,
-  twist: Int = 0,
-  flesh: Str = "red",
-  pin: Str = "",
-) -> Text {
-  design = `{"shape":{"handles":[`
-    + handles
-    + `],"twist_degrees":`
-    + "{twist}"
-    + `},"flesh":"`
-    + flesh
-    + `"}`
-  `{"by_mold":{"mine":{"number":`
-    + "{number}"
-    + `,"pinned":[`
-    + pin
-    + `],"design":`
-    + design
-    + `}}}`
-}
-
-const chamber_pin = `{"pivot":{"y":-25}}`
-
 test "a link asks before it costs a shape that she drew, and names just what would go" {
   set_time_limit(3m)
   (save, warning) = each(
-    (mine_saved(3, cat_ears), shape_goes),
-    (mine_saved(1, round, twist: 15), shape_goes),
-    (mine_saved(3, cat_ears, pin: chamber_pin), both_go),
-    (mine_saved(5, round, pin: chamber_pin), pins_go),
-    (mine_saved(2, spiky, twist: 90, pin: chamber_pin), pins_go),
+    (mine_saved(3, her_shape), shape_goes),
+    (mine_saved(1, Shape { ..starting_shape, twist_degrees: 15 }), shape_goes),
+    (mine_saved(3, her_shape, is_pinned: true), both_go),
+    (mine_saved(5, starting_shape, is_pinned: true), pins_go),
+    (mine_saved(2, spiky, is_pinned: true), pins_go),
   )
 
   tab = open_saved(save, at: spiky_link)
@@ -328,8 +306,7 @@ test "a link asks before it costs a shape that she drew, and names just what wou
 
 test "a link doesn't ask about the starting shape, or about a number or a color alone" {
   set_time_limit(2m)
-  save =
-    each(mine_saved(5, round, flesh: "yellow"), mine_saved(2, spiky, twist: 90, flesh: "orange"))
+  save = each(mine_saved(5, starting_shape, :yellow), mine_saved(2, spiky, :orange))
   tab = open_saved(save, at: spiky_link)
   expect tab.count(css("dialog")) == 0 and copy_link(tab) == spiky_link
 }
@@ -337,14 +314,13 @@ test "a link doesn't ask about the starting shape, or about a number or a color 
 test "a link asks again about a shape that another tab drew while its question was open" {
   set_time_limit(2m)
   tab = open_saved(
-    each(mine_saved(3, cat_ears), mine_saved(3, round, pin: chamber_pin)),
+    each(mine_saved(3, her_shape), mine_saved(3, starting_shape, is_pinned: true)),
     at: spiky_link,
   )
-  reshaped = mine_saved(1, cat_ears, twist: 30)
+  reshaped = mine_saved(1, Shape { ..her_shape, twist_degrees: 30 })
   tab.store(:local, "plots", reshaped, is_heard: each(true, false))
   tab.click("Grow it")
   expect tab.texts(css("dialog p")) == [shape_goes]
   tab.click("Keep this one")
-  expect json.decode<Plots>(tab.stored(:local, "plots") else "").by_mold
-    == json.decode<Plots>(reshaped).by_mold
+  expect plots_in(tab).by_mold == json.decode<Plots>(reshaped).by_mold
 }
