@@ -1,7 +1,8 @@
 import json
 import test_tabs { BrowserTab, css, open_blank_tab, open_tab, wait }
 import ./fruit/vector { Vector }
-import ./plots { Plots }
+import ./plots { Plot, Plots }
+import ./sample_saves { save_of }
 
 // The marks cover the slice, and their coordinates are millimeters from its middle.
 pub const board = css(".board .marks")
@@ -55,4 +56,11 @@ pub fn color_seen(tab: BrowserTab, right: F64, up: F64) -> Text {
 
 pub fn plots_in(tab: BrowserTab) -> Plots {
   json.decode<Plots>(tab.stored(:local, "plots") else panic("nothing is saved"))
+}
+
+pub fn loss_told(tab: BrowserTab) -> Text { tab.texts(css(".loss p")).join("") }
+
+// A tab that's frozen doesn't hear what another one saves, such as this entry for Box.
+pub fn save_unheard(tab: BrowserTab, box: Plot) {
+  tab.store(:local, "plots", save_of([(:box, box)]), is_heard: false)
 }
