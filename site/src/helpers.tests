@@ -64,3 +64,25 @@ pub fn loss_told(tab: BrowserTab) -> Text { tab.texts(css(".loss p")).join("") }
 pub fn save_unheard(tab: BrowserTab, box: Plot) {
   tab.store(:local, "plots", save_of([(:box, box)]), is_heard: false)
 }
+
+// What "Copy link" copies, from the path on.
+pub fn copy_link(tab: BrowserTab) -> Text {
+  tab.set_clipboard("")
+  tab.click("Copy link")
+  path_of(tab.copied() else "")
+}
+
+pub fn path_of(address: Str) -> Text {
+  after_scheme = address.cut_text("://").1 else panic("{address} isn't a whole address")
+  "/{after_scheme.cut('/').1 else panic("{address} has no path")}"
+}
+
+// Takes each hint in turn, and pins what's under the crosshair. The tab has to ask for less motion.
+pub fn follow_hints(tab: BrowserTab, count: Int) {
+  for _ in 0..count {
+    tab.click("Show me the way")
+    tab.press("p")
+  }
+
+  wait(1s)
+}

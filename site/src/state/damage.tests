@@ -220,3 +220,26 @@ test "a pin with a bad number costs its mold's entry, and no other" {
   tab.click("Go back to chamber 1")
   expect readings(tab) == ["0 mm", "-180°", "180°"]
 }
+
+test "a damaged date loses nothing, though the damaged text is kept" {
+  set_time_limit(2m)
+  save =
+    `{"by_mold":{"box":{"number":2,"pinned":[{"pivot":{"y":-22}}]}},"changed_at":{"box":"banana"}}`
+  tab = open_saved(save)
+  expect melon_shown(tab) == "Box melon no. 2, 1 of 3" and loss_told(tab) == ""
+  click_slice(tab, 22.0, 13.0)
+  tab.reload()
+  expect melon_shown(tab) == "Box melon no. 2, 2 of 3" and loss_told(tab) == ""
+  expect tab.stored(:local, "plots.unread") == save
+}
+
+test "a link replaces a damaged entry without asking, and every loss is still told" {
+  set_time_limit(2m)
+  save = `{"by_mold":{"star":7,"heart":{"number":3},"box":{"number":0}}}`
+  tab = open_saved(save, at: "/?mold=star&no=12")
+  expect melon_shown(tab) == "Star melon no. 12, 0 of 3" and tab.count(css("dialog")) == 0
+  expect loss_told(tab)
+    == "Part of your saved hunt couldn't be read, so Box and Star have started afresh."
+  tab.click("Heart")
+  expect melon_shown(tab) == "Heart melon no. 3, 0 of 3"
+}

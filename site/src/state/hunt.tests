@@ -1,7 +1,10 @@
 import random
 import test_tabs { css, open_tab, wait }
 import ../fruit/samples { first_melon }
-import ../helpers { click_point, click_slice, color_seen, counts, open_ripe, readings, ripen, said }
+import ../helpers {
+  click_point, click_slice, color_seen, counts, loss_told, open_ripe, open_saved, readings, ripen,
+  said,
+}
 
 with test_tabs
 
@@ -142,4 +145,16 @@ test "a find's token takes the knife back, unless the visitor takes hold of it f
   tab.type("Push", "50")
   wait(2s)
   expect readings(tab) == ["50 mm", "20°", "0°"]
+}
+
+test "a saved pin that's in plain flesh is left out, and is no damage" {
+  set_time_limit(2m)
+  tab = open_saved(
+    `{"by_mold":{"box":{"pinned":[{"pivot":{"y":-22},"turn":20},{"pivot":{"y":45}}]}}}`
+  )
+  expect tab.count(css(".board .pin")) == 1 and tab.count(css(".dot")) == 1 and loss_told(tab) == ""
+  tab.click("Go back to chamber 1")
+  expect readings(tab)[1] == "20°" and said(tab) == "This is where you pinned chamber 1."
+  tab.click("Pull out the last pin")
+  expect said(tab) == "Pulled a pin out of chamber 1." and tab.is_disabled("Pull out the last pin")
 }

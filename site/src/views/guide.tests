@@ -1,6 +1,6 @@
-import test_tabs { BrowserTab, css, wait }
+import test_tabs { BrowserTab, css, open_tab, wait }
 import ../fruit/samples { first_melon }
-import ../helpers { click_point, click_slice, counts, open_ripe, said }
+import ../helpers { click_point, click_slice, counts, open_ripe, readings, ripen, said }
 
 with test_tabs
 
@@ -31,4 +31,27 @@ test "the hints lead from the rind to the grub" {
 
   tab.click("Pull out the last pin")
   expect tab.is_visible("Next: the grub") and tab.count(css(".route")) == 0
+}
+
+// This is the example in README.md.
+test "H and P alone finish the hunt in Star no. 12" {
+  set_time_limit(5m)
+  tab = open_tab("/?mold=star&no=12")
+  tab.set_frame_rate(4)
+  ripen()
+  tab.press("h")
+  expect said(tab) == "Look for stretch 1 under the crosshair, and pin it."
+  wait(1500ms)
+  tab.press("p")
+  expect said(tab) == "Pinned stretch 1 of 8. Tilt about the pin to see where the tunnel goes."
+  for _ in 0..8 {
+    tab.press("h")
+    wait(1500ms)
+    tab.press("p")
+  }
+
+  wait(1500ms)
+  expect tab.is_visible("You tracked down the grub!")
+  expect tab.is_visible("You followed 33 cm of tunnel, and have 105 seeds left to find.")
+  expect readings(tab) == ["-38 mm", "0°", "0°"]
 }

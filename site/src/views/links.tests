@@ -3,7 +3,8 @@ import test_tabs { BrowserTab, TestColor, css, open_blank_tab, open_tab, wait }
 import ../fruit/samples { cat, shape_of }
 import ../fruit/shape { Shape, starting_shape }
 import ../helpers {
-  click_slice, color_seen, counts, melon_shown, open_saved, plots_in, readings, ripen, said,
+  click_slice, color_seen, copy_link, counts, melon_shown, open_saved, path_of, plots_in, readings,
+  ripen, said,
 }
 import ../plots { Plots }
 import ../sample_saves { mine_saved, pinned_plot, save_of }
@@ -16,18 +17,6 @@ const cat_link =
 // This has the melon that cat_link names, with a pin in it.
 const cat_saved =
   mine_saved(2, Shape { ..cat, twist_degrees: -30 }, :yellow, is_pinned: true, last_chosen: :mine)
-
-// What "Copy link" copies, from the path on.
-fn copy_link(tab: BrowserTab) -> Text {
-  tab.set_clipboard("")
-  tab.click("Copy link")
-  path_of(tab.copied() else "")
-}
-
-fn path_of(address: Str) -> Text {
-  after_scheme = address.cut_text("://").1 else panic("{address} isn't a whole address")
-  "/{after_scheme.cut('/').1 else panic("{address} has no path")}"
-}
 
 test "a link names the melon, and not its pins or its cut" {
   set_time_limit(2m)

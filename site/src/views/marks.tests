@@ -1,7 +1,9 @@
 import json
 import test_tabs { BoundingBox, BrowserTab, css, wait }
 import ../fruit/samples { first_melon }
-import ../helpers { click_point, click_slice, color_seen, open_ripe, open_saved, readings }
+import ../helpers {
+  click_point, click_slice, color_seen, follow_hints, open_ripe, open_saved, readings,
+}
 import ../knife { Knife }
 import ../paint/outside { camera_for }
 import ../plots { Plot, Plots }
@@ -25,15 +27,6 @@ test "a pin is drawn where it was put, from the front, from behind and from outs
 
   // The camera has gone round behind, so its angles are now 160.0° and 13.2°.
   expect tab.attribute(css(".dot"), "transform") == "translate(-20.7 -10.9)"
-}
-
-fn follow_hints(tab: BrowserTab, count: Int) {
-  for _ in 0..count {
-    tab.click("Show me the way")
-    tab.press("p")
-  }
-
-  wait(1s)
 }
 
 test "a cut that faces away shows its flesh from outside, with the pin's dot on the tunnel" {

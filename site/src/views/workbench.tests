@@ -1,6 +1,8 @@
 import test_tabs { BrowserTab, css, wait }
 import ../fruit/samples { beak, cat, cog, largest, notched, smallest }
-import ../helpers { click_slice, color_seen, counts, melon_shown, open_saved, readings, said }
+import ../helpers {
+  click_slice, color_seen, counts, follow_hints, melon_shown, open_saved, readings, said,
+}
 
 with test_tabs
 
@@ -142,11 +144,7 @@ test "in the extreme shapes, the tray has 105 seeds and nine hints end the hunt"
   draw(tab, each(smallest, largest, cog, notched))
   tab.click(grow_it)
   expect tab.count(css(".seed-tray .token")) == 105
-  for _ in 0..9 {
-    tab.click("Show me the way")
-    tab.press("p")
-  }
-
+  follow_hints(tab, 9)
   expect tab.is_visible("You tracked down the grub!")
 }
 
