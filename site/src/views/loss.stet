@@ -1,11 +1,11 @@
 // The news that a damaged save has cost some molds their hunt.
-import ../state/garden
+import ../state/save
 import ../words
 
 pub view Loss() {
-  if garden.lost.is_empty() { return }
+  if save.plots.lost.is_empty() { return }
   <div class="loss alert warning" role="alert">
-    <p>{words.on_losing(garden.lost)}</p>
-    <button on.click={garden.dismiss_loss()}>"Dismiss"</button>
+    <p>{words.on_losing(save.plots.lost)}</p>
+    <button on.click={save.dismiss_loss()}>"Dismiss"</button>
   </div>
 }
