@@ -1,4 +1,4 @@
-// What the page tells the visitor.
+// What the page tells and asks the visitor. Labels and fixed captions stay in their views.
 import ./fruit/mold { Mold }
 import ./pins { Find, Tally, stretch_count }
 import ./plots { Cost }
@@ -6,6 +6,7 @@ import ./plots { Cost }
 pub const welcome =
   "Drag to tilt the knife, scroll or pinch to push it, and click a find to pin it."
 
+pub const swelling = "The melon is swelling into its mold…"
 pub const nothing_there = "There's nothing to pin there. The knife now tilts about that point."
 pub const trail_complete = "That's the whole trail, from the rind to the grub."
 
@@ -40,6 +41,12 @@ pub fn on_pinning(find: Find, before: Tally) -> Text {
     else => "Pinned {name_of(find)}."
   }
 }
+
+pub fn on_pulling(find: Find) -> Text { "Pulled a pin out of {name_of(find)}." }
+
+pub fn on_revisiting(find: Find) -> Text { "This is where you pinned {name_of(find)}." }
+
+pub fn on_hinting(next: Find) -> Text { "Look for {name_of(next)} under the crosshair, and pin it." }
 
 pub fn advice(next: Find) -> Text {
   match next {

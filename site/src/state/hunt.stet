@@ -53,7 +53,7 @@ pub fn pin_at_pivot() {
 
 pub fn show_the_way() {
   next = @tally.next_on_trail() else return
-  @remark = "Look for {words.name_of(next)} under the crosshair, and pin it."
+  @remark = words.on_hinting(next)
   hand.glide_to(match next {
     :stretch(stretch) => hints.cut_along(garden.fruit, stretch, hand.held)
     else => hints.cut_through_grub(garden.fruit)
@@ -62,13 +62,13 @@ pub fn show_the_way() {
 
 pub fn pull_last_pin() {
   last = @placed.last() else return
-  @remark = "Pulled a pin out of {words.name_of(last.find)}."
+  @remark = words.on_pulling(last.find)
   garden.remove_pin(last.cut)
 }
 
 // Goes back to the cut in which something was last pinned.
 pub fn revisit(find: Find) {
   pin = @placed.last_where(pin => pin.find == find) else return
-  @remark = "This is where you pinned {words.name_of(find)}."
+  @remark = words.on_revisiting(find)
   hand.glide_to(pin.cut)
 }

@@ -31,7 +31,7 @@ pub view Board() {
     } else if garden.is_ripe {
       {hunt.remark}
     } else {
-      "The melon is swelling into its mold…"
+      {words.swelling}
     }
   </p>
 }
