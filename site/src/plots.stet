@@ -131,7 +131,8 @@ spec fn is_without_last(cut: Knife, before: [Knife], after: [Knife]) -> Bool {
   }
 }
 
-pub fn Plots.replant(edit self, mold: Mold, seen: Plot) {
+// This is for "New melon".
+pub fn Plots.grow_next(edit self, mold: Mold, seen: Plot) {
   claim changes_only(mold, old self, self) and @plot(mold).design == old @plot(mold).design
 
   // No pin is carried over into the new melon, and nothing goes that the visitor hadn't seen.
@@ -145,7 +146,8 @@ pub fn Plots.replant(edit self, mold: Mold, seen: Plot) {
   @by_mold[mold.name] = Plot { ..seen, number: seen.next_number(), pinned: [] }
 }
 
-pub fn Plots.redesign(edit self, seen: Plot, design: Design) {
+// Gives Mine what she drew at the workbench.
+pub fn Plots.grow_drawn(edit self, seen: Plot, design: Design) {
   spec was = old @plot(:mine)
   claim changes_only(:mine, old self, self)
   claim if was.shape() == design.shape {
@@ -167,8 +169,8 @@ pub fn Plots.redesign(edit self, seen: Plot, design: Design) {
   }
 }
 
-// Gives a mold the melon that `wanted` has, in its color.
-pub fn Plots.plant(edit self, mold: Mold, seen: Plot, wanted: Plot) {
+// Gives a mold a link's melon, which is the one that `wanted` has, in its color.
+pub fn Plots.grow_linked(edit self, mold: Mold, seen: Plot, wanted: Plot) {
   spec was = old @plot(mold)
   claim changes_only(mold, old self, self)
   claim if was.number == wanted.number and was.shape() == wanted.shape() {
@@ -217,9 +219,9 @@ pub fn Plots.dismiss_loss(edit self, seen: [Mold]) {
 
 test "the last melon is followed by the first" {
   var plots = Plots {}
-  for number in 1..last_number { plots.replant(:star, Plot { number }) }
+  for number in 1..last_number { plots.grow_next(:star, Plot { number }) }
   expect plots.plot(:star).number == 99 and plots.plot(:box).number == 1
-  plots.replant(:star, Plot { number: 99 })
+  plots.grow_next(:star, Plot { number: 99 })
   expect plots.plot(:star).number == 1
 }
 

@@ -9,9 +9,9 @@ type Step =
   | hear
   | pin
   | pull
-  | replant
-  | redesign(is_cat: Bool, is_twisted: Bool, flesh: Flesh)
-  | plant(number: Early, is_cat: Bool, flesh: Flesh)
+  | grow_next
+  | grow_drawn(is_cat: Bool, is_twisted: Bool, flesh: Flesh)
+  | grow_linked(number: Early, is_cat: Bool, flesh: Flesh)
 
 // Each pin's angles record the melon that its tab was showing.
 fn pin_in(plot: Plot) -> Knife {
@@ -28,15 +28,15 @@ test "whatever tabs do that haven't heard from each other, a pin stays with its 
       :hear => {}
       :pin => plots.add_pin(:mine, seen, pin_in(seen))
       :pull => plots.remove_pin(:mine, seen, pin_in(seen))
-      :replant => plots.replant(:mine, seen)
-      :redesign(is_cat, is_twisted, flesh) => {
+      :grow_next => plots.grow_next(:mine, seen)
+      :grow_drawn(is_cat, is_twisted, flesh) => {
         outline = if is_cat { cat } else { starting_shape }
         shape = Shape { ..outline, twist_degrees: if is_twisted { 15 } else { 0 } }
-        plots.redesign(seen, Design { shape, flesh })
+        plots.grow_drawn(seen, Design { shape, flesh })
       }
-      :plant(number, is_cat, flesh) => {
+      :grow_linked(number, is_cat, flesh) => {
         shape = if is_cat { cat } else { starting_shape }
-        plots.plant(:mine, seen, Plot { number, design: Design { shape, flesh } })
+        plots.grow_linked(:mine, seen, Plot { number, design: Design { shape, flesh } })
       }
     }
 

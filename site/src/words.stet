@@ -1,5 +1,6 @@
 // What the page tells and asks the visitor. Labels and fixed captions stay in their views.
 import ./fruit/mold { Mold }
+import ./link { Link }
 import ./pins { Find, Tally, stretch_count }
 import ./plots { Cost }
 
@@ -46,7 +47,9 @@ pub fn on_pulling(find: Find) -> Text { "Pulled a pin out of {name_of(find)}." }
 
 pub fn on_revisiting(find: Find) -> Text { "This is where you pinned {name_of(find)}." }
 
-pub fn on_hinting(next: Find) -> Text { "Look for {name_of(next)} under the crosshair, and pin it." }
+pub fn on_hinting(next: Find) -> Text {
+  "Look for {name_of(next)} under the crosshair, and pin it."
+}
 
 pub fn advice(next: Find) -> Text {
   match next {
@@ -64,7 +67,27 @@ pub fn ending(tunnel_mm: F64, seeds_left: Int) -> Text {
   "{followed}, and have {seeds_left.with_noun("seed", "seeds")} left to find."
 }
 
-pub fn on_replacing(mold: Mold, cost: Cost) -> Text {
+// Each of these is asked before a melon is replaced.
+pub data Question { title: Text, detail: Text }
+
+pub const next_melon_question = Question {
+  title: "Grow a new melon in this mold?",
+  detail: "It will have a new tunnel. This melon and its pins will be gone.",
+}
+
+pub const new_shape_question = Question {
+  title: "Grow a new melon in this shape?",
+  detail: on_costing(:mine, Cost { pins: true, shape: false }),
+}
+
+pub fn link_question(link: Link, cost: Cost) -> Question {
+  Question {
+    title: "Grow {link.mold.label} melon no. {link.number} from this link?",
+    detail: on_costing(link.mold, cost),
+  }
+}
+
+fn on_costing(mold: Mold, cost: Cost) -> Text {
   if not cost.shape {
     return "The melon that's in {mold.label} now will be gone, and so will its pins."
   }

@@ -4,7 +4,6 @@ import ../fruit/melon { Melon, Number, Recipe }
 import ../fruit/mold { Mold }
 import ../fruit/shape { Shape }
 import ../knife { Knife }
-import ../plots { Design, Plot }
 import ./hand
 import ./motion { animate }
 import ./save
@@ -15,7 +14,6 @@ var ripeness = 0.0
 var may_swell = true
 
 pub live plot = save.plots.plot(@chosen)
-pub live mine = save.plots.plot(:mine)
 pub live design = save.plots.design()
 pub live flesh = if @chosen == :mine { @design.flesh } else { @chosen.flesh() }
 
@@ -31,8 +29,6 @@ pub live is_barren = @grown is none
 // This is the melon as it looks now, which may still be swelling.
 pub live recipe = Recipe { ..@ripe_recipe, form: Form { ..@ripe_recipe.form, ripeness: @ripeness } }
 pub live is_ripe = @ripeness >= 1.0 and not @is_barren
-
-pub fn plot_of(mold: Mold) -> Plot { save.plots.plot(mold) }
 
 fn try_growing(wanted: Recipe) -> Melon? {
   some(wanted.grow()) catch _ { none }
@@ -58,20 +54,6 @@ pub fn remove_pin(cut: Knife) {
   save.change(it => it.remove_pin(mold, seen, cut))
 }
 
-pub fn replant(seen: Plot) {
-  mold = @chosen
-  save.change(it => it.replant(mold, seen))
-}
-
-pub fn redesign(seen: Plot, wanted: Design) { save.change(it => it.redesign(seen, wanted)) }
-
-// A link is followed as its page opens, while the visitor may still be at work in another tab.
-pub fn plant(mold: Mold, seen: Plot, wanted: Plot) {
-  // A swelling melon's frames would leave no turn short.
-  await without_swelling(() => await save.catch_up())
-  save.change(it => it.plant(mold, seen, wanted))
-}
-
 task swell {
   run while @may_swell
   restart on @ripe_recipe
@@ -82,7 +64,7 @@ task swell {
 }
 
 // A melon that was still swelling starts again after the wait.
-fn without_swelling(wait: fn()) {
+pub fn without_swelling(wait: fn()) {
   @may_swell = @ripeness >= 1.0
   await wait()
   @may_swell = true

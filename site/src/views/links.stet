@@ -4,8 +4,8 @@ import icons { Icon }
 import widgets/dialog { Dialog }
 import widgets/toasts
 import ../link { Link, is_link }
-import ../plots { Cost }
 import ../state/garden
+import ../state/replacing
 import ../words
 
 // A test can't make the browser's clipboard refuse, so it stands in for this instead.
@@ -55,33 +55,10 @@ task follow_address {
 
 fn follow(query: Str) {
   link = Link.read(query) else return warn(words.bad_link)
-  if link.design is some(design) and not garden.can_grow(design.shape, link.number) {
-    return warn(words.barren_link)
-  }
-
-  // This asks again if another tab has changed the pins or the shape meanwhile.
-  wanted = link.plot()
-  loop {
-    seen = garden.plot_of(link.mold)
-    cost = seen.cost_of(wanted)
-    if (cost.pins or cost.shape) and not await is_sure(link, cost) { return }
-    await garden.plant(link.mold, seen, wanted)
-    if Link.to(link.mold, garden.plot_of(link.mold)) == link { break }
-  }
-
-  garden.choose(link.mold)
+  if (await replacing.grant(:linked(link))) == :barren { warn(words.barren_link) }
 }
 
 // This stays until it's dismissed, since a link is often opened in a tab that's behind another.
 fn warn(text: Str) { toasts.show(text, kind: :warning, duration: 0s) }
-
-fn is_sure(link: Link, cost: Cost) -> Bool {
-  await dialog.confirm(
-    "Grow {link.mold.label} melon no. {link.number} from this link?",
-    detail: words.on_replacing(link.mold, cost),
-    accept: "Grow it",
-    decline: "Keep this one",
-  )
-}
 
 fn plain_address() -> Text { window.location.origin + window.location.pathname }

@@ -1,10 +1,10 @@
 // The shelf of molds.
 import icons { Icon }
-import widgets/dialog
 import ../fruit/form { Form }
 import ../fruit/mold { Mold }
 import ../state/garden
 import ../state/hunt
+import ../state/replacing
 import ./workbench { Workbench }
 
 pub view Molds() {
@@ -15,7 +15,7 @@ pub view Molds() {
     <button class="chore" on.click={@is_shaping = true}>
       <Icon name={icons.spline}/>"Shape my mold"
     </button>
-    <button class="chore" on.click={await replant()}>
+    <button class="chore" on.click={await grow_next()}>
       <Icon name={icons.sprout}/>"New melon"
     </button>
   </div>
@@ -31,28 +31,8 @@ view MoldButton(mold: Mold) {
   </button>
 }
 
-// This asks again if another tab has changed the pins meanwhile, and stops if it has grown
-// another melon.
-fn replant() {
-  unwanted = copy garden.plot
-  if garden.chosen == :mine and not garden.can_grow(unwanted.shape(), unwanted.next_number()) {
-    return hunt.report_barren()
-  }
-
-  while garden.plot.has_melon_of(unwanted) {
-    seen = copy garden.plot
-    if not (seen.pinned.is_empty() or await is_sure()) { return }
-    garden.replant(seen)
-  }
-}
-
-fn is_sure() -> Bool {
-  await dialog.confirm(
-    "Grow a new melon in this mold?",
-    detail: "It will have a new tunnel. This melon and its pins will be gone.",
-    accept: "Grow it",
-    decline: "Keep this one",
-  )
+fn grow_next() {
+  if (await replacing.grant(:next_melon(garden.plot))) == :barren { hunt.report_barren() }
 }
 
 // A mold's icon is the real outline of its first slice.

@@ -6,8 +6,8 @@ import ../fruit/vector { Vector }
 import ../knife { Knife }
 import ../paint/flesh { plain_flesh_color }
 import ../paint/outside { camera_for }
-import ../plots { Design }
 import ../state/garden
+import ../state/replacing
 import ../words
 import ./dial { Dial, place_of, points, wall_of }
 
@@ -17,10 +17,10 @@ pub view Workbench(on.close) {
 
   fn finish() {
     design = copy @draft
-    if design.shape != garden.design.shape and not garden.can_grow(design.shape, 1) {
-      @barren_shape = design.shape
-    } else if await grow(design) {
-      await on.close()
+    match await replacing.grant(:drawn(design)) {
+      :settled => await on.close()
+      :declined => {}
+      :barren => @barren_shape = design.shape
     }
   }
 
@@ -68,31 +68,6 @@ pub view Workbench(on.close) {
       <button type="button" class="primary" on.click={await finish()}>"Grow it"</button>
     </footer>
   </AlertDialog>
-}
-
-// Returns false if she'd rather keep her pins. It asks again if another tab has changed them.
-fn grow(design: Design) -> Bool {
-  loop {
-    seen = copy garden.mine
-    if not (seen.shape() == design.shape or seen.pinned.is_empty() or await is_sure()) {
-      return false
-    }
-
-    garden.redesign(seen, design)
-    if garden.design == design { break }
-  }
-
-  garden.choose(:mine)
-  true
-}
-
-fn is_sure() -> Bool {
-  await dialog.confirm(
-    "Grow a new melon in this shape?",
-    detail: "The melon that's in Mine now will be gone, and so will its pins.",
-    accept: "Grow it",
-    decline: "Keep this one",
-  )
 }
 
 const layer_mm = 8
