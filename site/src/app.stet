@@ -3,12 +3,12 @@ import site
 import widgets/dialog
 import widgets/toasts
 import ./knife { Knife }
-import ./paint/flesh { plain_flesh_color }
 import ./state/garden
 import ./state/hand
 import ./views/keys { KeysButton }
 import ./views/board { Board }
 import ./views/cutaway { Cutaway }
+import ./views/drawing { melon_color }
 import ./views/finds { Finds }
 import ./views/guide { Guide }
 import ./views/links { BrowserCopier, Copier }
@@ -21,13 +21,7 @@ const config = site.Config { base: "./", wasm: ["site/src/engine"] }
 with Copier = BrowserCopier {}
 
 view Page() {
-  live melon = plain_flesh_color(garden.flesh).channels()
-
-  <main
-    class="dark"
-    style.--melon="rgb({@melon.0} {@melon.1} {@melon.2})"
-    on.keydown={keys.press(event)}
-  >
+  <main class="dark" style.--melon="{melon_color(garden.flesh)}" on.keydown={keys.press(event)}>
     <header>
       <h1>"Through the " <em>"Square Melon"</em></h1>
       <p>"A grub has eaten its way into this melon. Track it down, one slice at a time."</p>

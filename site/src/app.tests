@@ -71,8 +71,8 @@ test "on a phone, the slice and the sliders are on the first screen" {
 test "the seed tray and the chosen mold's icon are given the melon's own color" {
   set_time_limit(2m)
   tab = open_saved(none)
-  for (label, color) in [("Star", "250 201 57"), ("Pyramid", "250 140 57"), ("Box", "240 65 80")] {
+  for (label, color) in [("Star", "#fac939ff"), ("Pyramid", "#fa8c39ff"), ("Box", "#f04150ff")] {
     tab.click(label)
-    expect tab.attribute(css("main"), "style") == "--melon: rgb({color});"
+    expect tab.attribute(css("main"), "style") == "--melon: {color};"
   }
 }

@@ -13,16 +13,8 @@ pub view Board() {
     <h2 class="specimen">"{garden.chosen.label} melon no. {garden.plot.number}"</h2>
     <CopyLink/>
   </div>
-  <Grip class="board" on.tap={hunt.pin_at(value.0, value.1)}>
-    if not garden.is_barren {
-      <Picture
-        scene={:slice}
-        recipe={garden.recipe}
-        flesh={garden.flesh}
-        knife={hand.cut}
-        label="The slice"
-      />
-    }
+  <Grip class="board" on.tap={hunt.pin_at(value.x, value.y)}>
+    <Picture scene={:slice} label="The slice"/>
     <Marks/>
   </Grip>
   <p class="remark" role="status">

@@ -2,25 +2,18 @@
 import ../knife { Plane }
 import ../paint/outside { camera_for }
 import ../state/garden
-import ../state/hunt
-import ./marks { Overlay, Thread, move_to }
 import ../state/hand
+import ../state/hunt
+import ./drawing { points, translation }
 import ./grip { Grip }
+import ./marks { Overlay, Thread }
 import ./picture { Picture }
 
 pub view Cutaway() {
   live camera = camera_for(hand.cut.plane())
 
   <Grip class="cutaway">
-    if not garden.is_barren {
-      <Picture
-        scene={:outside}
-        recipe={garden.recipe}
-        flesh={garden.flesh}
-        knife={hand.cut}
-        label="The cut melon in its mold"
-      />
-    }
+    <Picture scene={:outside} label="The cut melon in its mold"/>
     if garden.is_ripe {
       <Overlay scene={:outside} plane={@camera}>
         if hunt.is_over { <Route camera={@camera}/> }
@@ -29,7 +22,7 @@ pub view Cutaway() {
           <circle
             class="dot"
             class.on-trail={pin.find is :stretch(_) | :grub}
-            transform={move_to(@camera.locate(pin.cut.pivot))}
+            transform={translation(@camera.locate(pin.cut.pivot))}
             r="3"
           />
         }
@@ -40,10 +33,7 @@ pub view Cutaway() {
 
 // The tunnel's true course is the reward for having followed it.
 view Route(camera: Plane) {
-  points = garden.fruit.beads().map(bead => {
-    seen = camera.locate(bead.center.point())
-    "{seen.x.to_fixed(1)},{(-seen.y).to_fixed(1)}"
-  })
+  path = garden.fruit.beads().map(bead => camera.locate(bead.center.point()))
 
-  <polyline class="route" points={points.join(" ")} pathLength="1"/>
+  <polyline class="route" points={points(path)} pathLength="1"/>
 }

@@ -1,12 +1,10 @@
 // The mold's outline as the first cut sees it, with a handle on each hour's spoke. Its units are
 // millimeters, but with y pointing down.
-import ../fruit/mold { reach }
 import ../fruit/shape {
   Shape, farthest_handle, handle_near, handle_step, hours, nearest_handle, spoke,
 }
 import ../fruit/vector { Vector }
-import ./grip { position_of }
-import ./marks { move_to }
+import ./drawing { handle_place, place_under, points, translation, wall_of, whole_reach }
 
 // A handle can be taken from this far off, which is as far as it can be without meeting the next.
 const grab_radius = 20.0
@@ -21,7 +19,7 @@ pub view Dial(edit shape: Shape) {
   fn take_hold(event: PointerEvent) {
     if event.button != 0 { return }
     for hour in 0..hours {
-      offset = place_of(@shape, hour).minus(point_of(event))
+      offset = handle_place(@shape, hour).minus(place_under(event))
       if offset.length() > grab_radius { continue }
       @drag = Drag { pointer: event.id, hour, offset }
       @chosen = hour
@@ -31,7 +29,7 @@ pub view Dial(edit shape: Shape) {
 
   fn follow(event: PointerEvent) {
     if @drag is some(held) and held.pointer == event.id {
-      (hour, wanted) = (copy held.hour, point_of(event).plus(held.offset))
+      (hour, wanted) = (copy held.hour, place_under(event).plus(held.offset))
       @shape.handles[hour] = handle_near(wanted.dot(spoke(F64(hour))))
     }
   }
@@ -54,7 +52,7 @@ pub view Dial(edit shape: Shape) {
 
   <svg
     class="dial"
-    viewBox="{-reach} {-reach} {2.0 * reach} {2.0 * reach}"
+    viewBox={whole_reach}
     role="group"
     aria-label="Outline"
     on.pointerdown={take_hold(event)}
@@ -73,7 +71,7 @@ pub view Dial(edit shape: Shape) {
         id="handle-{hour}"
         class="handle"
         class.chosen={hour == @chosen}
-        transform={move_to(place_of(@shape, hour))}
+        transform={translation(handle_place(@shape, hour))}
         tabindex="0"
         role="slider"
         aria-label={name_of(hour)}
@@ -94,20 +92,3 @@ pub view Dial(edit shape: Shape) {
 }
 
 fn name_of(hour: Size) -> Text { "{if hour == 0 { hours } else { hour }} o'clock" }
-
-pub fn place_of(shape: Shape, hour: Size) -> Vector {
-  spoke(F64(hour)).times(F64(shape.handles[hour]))
-}
-
-fn point_of(event: PointerEvent) -> Vector {
-  (x, y) = position_of(event)
-  Vector { x, y }
-}
-
-pub fn wall_of(shape: Shape) -> List<Vector> {
-  List.filled_by(10 * hours, i => spoke(F64(i) / 10.0).times(shape.radius(F64(i) / 10.0)))
-}
-
-pub fn points(path: [Vector]) -> Text {
-  path.map(at => "{at.x.to_fixed(1)},{(-at.y).to_fixed(1)}").join(" ")
-}

@@ -1,6 +1,8 @@
 import extra/gestures { Motion }
 import ../fruit/mold { reach }
+import ../fruit/vector { Vector }
 import ../state/hand
+import ./drawing { place_under }
 
 // A drag across the whole picture swings the knife this far.
 const degrees_per_width = 200.0
@@ -9,14 +11,14 @@ const mm_per_pinch = 50.0
 
 // A picture that moves the knife. A drag tilts it, and the wheel, two fingers or a drag with Shift
 // push it. A tap is reported in millimeters from the middle, to the right and up.
-pub view Grip(children: view(), on.tap: (F64, F64), ...div) {
+pub view Grip(children: view(), on.tap: Vector, ...div) {
   var pointers = gestures.Pointers.new()
 
   <div
     ...
     on.pointerdown={if event.button == 0 { @pointers.press(event) }}
     on.pointermove={if @pointers.move(event) is some(motion) { follow(motion, event) }}
-    on.pointerup={if @pointers.lift(event) { on.tap(position_of(event)) }}
+    on.pointerup={if @pointers.lift(event) { on.tap(place_under(event)) }}
     on.pointercancel={@pointers.cancel(event)}
     on.wheel={roll(event)}
   >
@@ -42,8 +44,4 @@ fn roll(event: PointerEvent) {
 fn wheel_push(event: PointerEvent) -> F64 {
   motion = gestures.wheel(event)
   mm_per_pinch * motion.scale.ln() - mm_per_wheel_pixel * motion.dy
-}
-
-pub fn position_of(event: PointerEvent) -> (F64, F64) {
-  ((2.0 * event.x / event.width - 1.0) * reach, (1.0 - 2.0 * event.y / event.height) * reach)
 }

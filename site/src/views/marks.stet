@@ -8,7 +8,7 @@ import ../pins { Pin }
 import ../state/garden
 import ../state/hand
 import ../state/hunt
-import ./molds { outline }
+import ./drawing { outline, translation, whole_reach }
 
 // A mark is in the slice if it's within this many millimeters of it.
 const slice_thickness = 2.5
@@ -44,7 +44,7 @@ pub view Marks() {
 
 // Nothing is drawn over the open den. It wears a ring instead, as a pinned seed does.
 pub view Overlay(scene: Scene, plane: Plane, children: view()) {
-  <svg class="marks" viewBox="{-reach} {-reach} {2.0 * reach} {2.0 * reach}" aria-hidden="true">
+  <svg class="marks" viewBox={whole_reach} aria-hidden="true">
     <clipPath id="clearing-{Int(scene)}">
       <path clip-rule="evenodd" d={all_but_the_den(plane)}/>
     </clipPath>
@@ -52,7 +52,7 @@ pub view Overlay(scene: Scene, plane: Plane, children: view()) {
     if hunt.open_den is some(den) {
       <circle
         class="den-ring"
-        transform={move_to(plane.locate(den.center))}
+        transform={translation(plane.locate(den.center))}
         r={den.radius.to_fixed(1)}
       />
     }
@@ -81,7 +81,7 @@ view Crosshair(plane: Plane) {
 
   <path
     class="pivot"
-    transform={move_to(plane.locate(pivot))}
+    transform={translation(plane.locate(pivot))}
     d="M{-gap} 0h-3M{gap} 0h3M0 {-gap}v-3M0 {gap}v3"
   />
 }
@@ -109,7 +109,7 @@ view PinHead(pin: Pin, plane: Plane) {
   is_on_trail = pin.find is :stretch(_) | :grub
   nearness = max(1.0 - at.z.abs() / far_pin_reach, 0.0)
 
-  <g class.on-trail={is_on_trail} transform={move_to(at)}>
+  <g class.on-trail={is_on_trail} transform={translation(at)}>
     if at.z.abs() <= slice_thickness {
       <g class="pin" transform="rotate({degrees})">
         <path d="M0 0L{pin_head.x} {-pin_head.y}"/>
@@ -137,12 +137,16 @@ fn stance(pin: Pin, plane: Plane) -> (Vector, Int) {
 view Halo(pocket: Ball, plane: Plane) {
   ring = plane.section_of(pocket) else return
 
-  <circle class="halo" transform={move_to(plane.locate(ring.center))} r={ring.radius.to_fixed(1)}/>
+  <circle
+    class="halo"
+    transform={translation(plane.locate(ring.center))}
+    r={ring.radius.to_fixed(1)}
+  />
 }
 
 view Mouth(at: Vector) {
   if at.z.abs() > 2.0 * slice_thickness { return }
-  <circle class="mouth" transform={move_to(at)} r="9"/>
+  <circle class="mouth" transform={translation(at)} r="9"/>
   <text
     x={at.x.clamp(-90.0, 90.0)}
     y={if at.y > 0.0 { max(-at.y - 13.0, -reach) } else { 16.0 - at.y }}
@@ -150,5 +154,3 @@ view Mouth(at: Vector) {
     "The grub went in here"
   </text>
 }
-
-pub fn move_to(at: Vector) -> Text { "translate({at.x.to_fixed(1)} {(-at.y).to_fixed(1)})" }

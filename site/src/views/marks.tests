@@ -57,7 +57,7 @@ test "a pinned seed gets its own ring, and lights its own token" {
   seed = first_melon.seeds.pockets[24].center.point()
   tab = open_ripe()
   click_slice(tab, seed.x + 1.0, seed.y)
-  expect tab.attribute(css(".halo"), "transform") == move_to(seed)
+  expect tab.attribute(css(".halo"), "transform") == translation(seed)
   expect tab.attribute(css(".seed-tray .found:nth-child(25)"), "aria-label") == "Go back to seed 25"
 }
 
@@ -101,7 +101,7 @@ test "when the hunt ends, the marks leave the grub in plain view, and its pin is
   expect readings(tab) == ["66 mm", "0°", "0°"]
   den = first_melon.beads()[first_melon.beads().size - 1].center.point()
   expect color_seen(tab, den.x, den.y - 4.8) == "pale"
-  expect tab.attribute(css(".board .den-ring"), "transform") == move_to(den)
+  expect tab.attribute(css(".board .den-ring"), "transform") == translation(den)
   ring = tab.bounding_box(css(".board .den-ring"))
   pin = tab.bounding_box(css(".board .pin"))
   expect pin.overlaps(ring) and is_outside(pin, ring)

@@ -5,6 +5,7 @@ import ../fruit/mold { Mold }
 import ../state/garden
 import ../state/hunt
 import ../state/replacing
+import ./drawing { outline }
 import ./workbench { Workbench }
 
 pub view Molds() {
@@ -22,6 +23,7 @@ pub view Molds() {
   if @is_shaping { <Workbench on.close={@is_shaping = false}/> }
 }
 
+// A mold's icon is the real outline of its first slice.
 view MoldButton(mold: Mold) {
   live form = if mold == :mine { Form { mold, shape: garden.design.shape } } else { Form { mold } }
 
@@ -33,14 +35,4 @@ view MoldButton(mold: Mold) {
 
 fn grow_next() {
   if (await replacing.grant(:next_melon(garden.plot))) == :barren { hunt.report_barren() }
-}
-
-// A mold's icon is the real outline of its first slice.
-pub fn outline(form: Form) -> Text {
-  corners = List.filled_by(180, i => {
-    point = form.rim(F64(2 * i).to_radians())
-    "{point.x.to_fixed(0)},{(-point.y).to_fixed(0)}"
-  })
-
-  corners.join(" ")
 }

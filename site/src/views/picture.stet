@@ -5,11 +5,19 @@ import ../fruit/melon { Recipe }
 import ../fruit/mold { Flesh }
 import ../knife { Knife }
 import ../paint/slice { Side }
+import ../state/garden
+import ../state/hand
 
 const largest_side = 1600
 
+// The melon that's on the table, as the knife cuts it.
+pub view Picture(scene: Scene, label: Str) {
+  if garden.is_barren { return }
+  <Canvas scene={scene} recipe={garden.recipe} flesh={garden.flesh} knife={hand.cut} label={label}/>
+}
+
 // A canvas that's drawn roughly as soon as anything moves, and sharply once it has come to rest.
-pub view Picture(scene: Scene, recipe: Recipe, flesh: Flesh, knife: Knife, label: Str) {
+view Canvas(scene: Scene, recipe: Recipe, flesh: Flesh, knife: Knife, label: Str) {
   var wanted_side: Side? = none
 
   // When the browser's graphics restart, it gives the canvas back blank.

@@ -1,15 +1,15 @@
 // Where the visitor shapes Mine. Nothing is kept of her draft until she grows it.
 import widgets/dialog { AlertDialog }
 import ../fruit/mold { Flesh }
-import ../fruit/shape { Shape, hours, most_twist, twist_step }
+import ../fruit/shape { Shape, half_depth, hours, most_twist, twist_step }
 import ../fruit/vector { Vector }
 import ../knife { Knife }
-import ../paint/flesh { plain_flesh_color }
 import ../paint/outside { camera_for }
 import ../state/garden
 import ../state/replacing
 import ../words
-import ./dial { Dial, place_of, points, wall_of }
+import ./dial { Dial }
+import ./drawing { handle_place, melon_color, points, wall_of }
 
 pub view Workbench(on.close) {
   var draft = garden.design
@@ -51,8 +51,7 @@ pub view Workbench(on.close) {
     <fieldset>
       <legend>"Flesh"</legend>
       for choice in Flesh.all {
-        (red, green, blue) = plain_flesh_color(choice).channels()
-        <label style.--melon="rgb({red} {green} {blue})">
+        <label style.--melon="{melon_color(choice)}">
           <input
             type="radio"
             name="flesh"
@@ -71,6 +70,8 @@ pub view Workbench(on.close) {
 }
 
 const layer_mm = 8
+const front = half_depth.to_int_clamped()
+const back = -front
 
 // The mold from outside, as a stack of outlines from back to front. A rib runs through each handle,
 // so that the twist shows even in a round mold.
@@ -78,12 +79,12 @@ view Preview(shape: Shape) {
   wall = wall_of(shape)
 
   <svg class="preview" viewBox="-150 -150 300 300" role="img" aria-label="The mold and its twist">
-    for z in -80..=80 by layer_mm {
-      if z > -80 {
+    for z in back..=front by layer_mm {
+      if z > back {
         for hour in 0..hours {
           <polyline
             points={points(
-              [z - layer_mm, z].map(depth => seen_at(shape, place_of(shape, hour), depth))
+              [z - layer_mm, z].map(depth => seen_at(shape, handle_place(shape, hour), depth))
             )}
           />
         }

@@ -62,7 +62,7 @@ test "a cat is drawn by drags and arrow keys, grows yellow, and is still there a
     expect has_fruit(tab, [(0.0, 83.0), (62.0, 107.0), (-62.0, 107.0)]) == [false; 3]
     icon = tab.attribute(css(`[aria-pressed="true"] polygon`), "points") else ""
     for corner in [" 60,-104 ", " 0,-80 ", " -60,-104 "] { expect icon.contains(corner) }
-    expect tab.attribute(css("main"), "style") == "--melon: rgb(250 201 57);"
+    expect tab.attribute(css("main"), "style") == "--melon: #fac939ff;"
     expect melon_shown(tab) == "Mine melon no. 1, 1 of 3" and color_seen(tab, 0.0, 45.0) == "yellow"
     tab.reload()
   }
