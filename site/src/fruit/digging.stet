@@ -1,13 +1,11 @@
 // How the grub chooses its way. It bores in through the rind, and then eats along one random arc
 // after another, backing up when it's cornered.
-//
-// Mine has to grow quickly in any shape, however cramped, so there the grub turns more sharply and
-// feels its way more cheaply. Doing that in the other molds would change their melons.
 import math { tau }
 import random { Rng }
 import ./ball { Ball }
+import ./estimates { leeway, seems_clear_of_chambers, seems_under_rind }
 import ./form { Form }
-import ./plan { avoids_chambers, is_under_rind, leeway }
+import ./habit { habit_of }
 import ./room { fits, fits_easily }
 import ./tunnel { Tunnel, entry_beads }
 import ./vector { Vector }
@@ -76,7 +74,7 @@ fn Dig.bore_in(edit self, edit rng: Rng) -> Bool {
 
 fn Dig.try_arc(edit self, edit rng: Rng) {
   start = @bites.size
-  agility = if @form.mold == :mine { 0.2 } else { 0.11 }
+  agility = habit_of(@form.mold).agility
   curve = random_direction(edit rng).times(0.05 + agility * rng.float())
   for _ in 0..arc_beads {
     if not @bite(curve, bead_radius, bead_spacing) { return @bites.truncate(start) }
@@ -125,16 +123,23 @@ fn Dig.has_room(self, next: Ball) -> Bool {
 
 fn Dig.keeps_to_flesh(self, next: Ball) -> Bool {
   is_entering = @bites.size < entry_beads
-  if @form.mold != :mine {
-    return avoids_chambers(@form, next) and (is_entering or is_under_rind(@form, next))
+  match habit_of(@form.mold).steering {
+    :probes => is_clear_by_probes(@form, next, is_entering)
+    :leeway => is_clear_by_leeway(@form, next, is_entering)
   }
+}
 
-  (to_chamber, to_rind) = leeway(@form, next.center.point())
+fn is_clear_by_probes(form: Form, next: Ball, is_entering: Bool) -> Bool {
+  seems_clear_of_chambers(form, next) and (is_entering or seems_under_rind(form, next))
+}
+
+fn is_clear_by_leeway(form: Form, next: Ball, is_entering: Bool) -> Bool {
+  (to_chamber, to_rind) = leeway(form, next.center.point())
   room = if is_entering { to_chamber } else { min(to_chamber, to_rind) }
   if room <= next.radius_mm() + 1.0 { return false }
 
   // Trimming is slow, so a den has to fit as it is.
-  next.radius_mm() < den_radius or fits_easily(@form, next)
+  next.radius_mm() < den_radius or fits_easily(form, next)
 }
 
 fn random_direction(edit rng: Rng) -> Vector {

@@ -4,6 +4,7 @@ import ./ball { Ball, Spot }
 import ./digging { dig }
 import ./finder { is_nearest, nearest }
 import ./form { Form }
+import ./habit { habit_of }
 import ./mold { Mold }
 import ./plan { layer_at }
 import ./room { fits_easily, is_all_in, layer_of, rooms_are_clear }
@@ -65,7 +66,10 @@ pub fn Melon.ripe(mold: Mold, number: Number, shape: Shape = starting_shape) -> 
   form = Form { mold, shape }
   seeds = Seeds.sown(form, edit rng)
   if seeds.all.size != seed_count { fail Barren {} }
-  if mold == :mine and not seeds.pockets.all(pocket => fits_easily(form, pocket)) { fail Barren {} }
+  if habit_of(mold).fits_seeds and not seeds.pockets.all(pocket => fits_easily(form, pocket)) {
+    fail Barren {}
+  }
+
   tunnel = dig(form, seeds.pockets, edit rng) else fail Barren {}
   Melon { form, seeds, tunnel }
 }

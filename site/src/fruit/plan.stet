@@ -1,7 +1,5 @@
 // The plan that every fruit shares, drawn in a ball of radius 1. The stem is on the z axis, and
 // three lobes stand round it, each with a hollow chamber.
-import ./ball { Ball }
-import ./form { Form }
 import ./vector { Vector }
 
 // The flesh ends at this level, and the rind goes from there to 1.
@@ -41,7 +39,7 @@ pub fn LobePlace.chamber_level(self) -> F64 {
 }
 
 // The distance to a box round the lobe's chamber.
-fn LobePlace.chamber_clearance(self) -> F64 {
+pub fn LobePlace.chamber_clearance(self) -> F64 {
   past = Vector((@out - chamber_middle).abs(), @side.abs(), @along.abs()).minus(chamber_size)
   Vector(max(past.x, 0.0), max(past.y, 0.0), max(past.z, 0.0)).length()
 }
@@ -53,48 +51,6 @@ pub fn LobePlace.chamber_gap(self) -> F64 {
   max(@chamber_clearance(), (oval - 1.0) * chamber_size.x)
 }
 
-// Probes only steer the grub, and room.stet has the last word on its route.
-//
-// A chamber's edge is thin enough to slip between two probes. So it has to be farther from the
-// ball's center than any probe is.
-pub fn avoids_chambers(form: Form, ball: Ball) -> Bool {
-  center = form.to_plan(ball.center.point())
-  clearance = in_lobe(center).chamber_clearance()
-  probes.all(direction => probe(form, ball, direction).distance(center) < clearance)
-}
-
-pub fn is_under_rind(form: Form, ball: Ball) -> Bool {
-  probes.all(direction => probe(form, ball, direction).length() < rind_level)
-}
-
-// About how many millimeters a point is from a chamber, and from the rind, going by how fast each
-// comes nearer there. That steers nearly as well as probes do, for a tenth of the work.
-pub fn leeway(form: Form, point: Vector) -> (F64, F64) {
-  places = [Vector {}, Vector { x: 1.0 }, Vector { y: 1.0 }, Vector { z: 1.0 }].map(
-    step => form.to_plan(point.plus(step))
-  )
-  (
-    steps_to_zero(places.map(place => in_lobe(place).chamber_gap())),
-    steps_to_zero(places.map(place => rind_level - place.length())),
-  )
-}
-
-// `gaps` has a gap at a point, and then at a step from there along each axis.
-fn steps_to_zero(gaps: [F64]) -> F64 {
-  gaps[0] / max(Vector(gaps[1] - gaps[0], gaps[2] - gaps[0], gaps[3] - gaps[0]).length(), 1e-9)
-}
-
-// The place in the plan of a point that's a millimeter beyond the ball.
-fn probe(form: Form, ball: Ball, direction: Vector) -> Vector {
-  form.to_plan(ball.center.point().plus(direction.times(ball.radius_mm() + 1.0)))
-}
-
-// These are the middle, and the ways to a cube's faces, edges and corners.
-const probes = List.filled_by(27, i => {
-  corner = Vector(F64(i % 3 - 1), F64(i / 3 % 3 - 1), F64(i / 9 - 1))
-  corner.times(1.0 / max(corner.length(), 1.0))
-})
-
 expect layer_at(Vector {}) == :flesh
 expect layer_at(Vector(0.0, -0.25, 0.0)) == :chamber(0)
 expect layer_at(Vector(0.2, 0.12, 0.3)) == :chamber(1)
@@ -102,12 +58,3 @@ expect layer_at(Vector(-0.2, 0.12, -0.3)) == :chamber(2)
 expect layer_at(Vector(0.0, 0.25, 0.0)) == :flesh
 expect layer_at(Vector(0.0, 0.0, 0.9)) == :rind
 expect layer_at(Vector(0.8, 0.8, 0.0)) == :air
-expect is_under_rind(Form { mold: :box }, Ball.around(Vector(0.0, 70.0, 0.0), 5.0))
-expect not is_under_rind(Form { mold: :box }, Ball.around(Vector(0.0, 75.0, 0.0), 5.0))
-expect avoids_chambers(Form { mold: :box }, Ball.around(Vector(0.0, -46.0, 0.0), 5.0))
-expect not avoids_chambers(Form { mold: :box }, Ball.around(Vector(0.0, -42.0, 0.0), 5.0))
-
-test "in the globe, the rind begins 98.5 mm from the middle, and a chamber ends at 48.1" {
-  (to_chamber, to_rind) = leeway(Form { mold: :globe }, Vector { y: -60.0 })
-  expect (to_chamber - 11.9).abs() < 0.1 and (to_rind - 38.5).abs() < 0.1
-}

@@ -1,6 +1,6 @@
 // Whether the whole of a ball is in the layers where it belongs. Probing its wall can't tell, since
 // the rind may bulge in between two probes. So this covers the ball with smaller ones, each of
-// which is known to be clear.
+// which is known to be clear. estimates.stet has the quicker ways, and compares them with these.
 import ./ball { Ball, Spot, radius_within }
 import ./block { Block }
 import ./form { Form, least_scale }

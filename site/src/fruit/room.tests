@@ -1,5 +1,5 @@
 import random
-import ./plan { is_under_rind }
+import ./estimates { seems_under_rind }
 import ./samples { forms, random_offset, random_way }
 import ./vector { Vector }
 
@@ -41,7 +41,7 @@ test "a ball doesn't fit if the rind bulges into it between the probes" {
   (star, den) = (Form { mold: :star }, Ball.around(Vector(55.64, -15.46, 43.84), 11.0))
   bulge = Spot.near(Vector(65.66, -19.89, 44.57))
   expect den.holds(bulge) and layer_of(star, bulge) == :rind
-  expect is_under_rind(star, den) and not fits(star, :under_rind, den)
+  expect seems_under_rind(star, den) and not fits(star, :under_rind, den)
 }
 
 test "a ball doesn't fit if it swallows a chamber, though its wall and its center are flesh" {

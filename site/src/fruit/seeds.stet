@@ -2,8 +2,9 @@
 // but a seed is hard, so it only turns, or stays small where its row is squeezed.
 import random { Rng }
 import ./ball { Ball, Spot, apart_balls_share_nothing }
+import ./estimates { seems_under_rind }
 import ./form { Form }
-import ./plan { is_under_rind }
+import ./habit { habit_of }
 import ./room { fits_easily }
 import ./vector { Vector }
 
@@ -44,6 +45,7 @@ pub fn Seeds.sown(form: Form, edit rng: Rng) -> Seeds {
     }
   }
 
+  fits_seeds = habit_of(form.mold).fits_seeds
   var seeds = Seeds {}
   for id, (seed, center) in placed {
     var radius = largest_pocket
@@ -52,16 +54,18 @@ pub fn Seeds.sown(form: Form, edit rng: Rng) -> Seeds {
     }
 
     pocket = Ball.around(center, radius)
-    seeds.add_if_room(seed, if form.mold == :mine { shrunk_to_fit(form, pocket) } else { pocket })
+    seeds.add_if_room(seed, if fits_seeds { shrunk_to_fit(form, pocket) } else { pocket })
   }
 
   seeds
 }
 
-// Where Mine's wall is steep, its rind comes close to a row. Only probes work on a swelling fruit.
+// Only the probes work on a swelling fruit.
 fn shrunk_to_fit(form: Form, take pocket: Ball) -> Ball {
   while pocket.radius > shrinking_step {
-    if is_under_rind(form, pocket) and (form.ripeness < 1.0 or fits_easily(form, pocket)) { break }
+    if seems_under_rind(form, pocket) and (form.ripeness < 1.0 or fits_easily(form, pocket)) {
+      break
+    }
 
     pocket.radius -= shrinking_step
   }

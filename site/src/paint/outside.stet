@@ -3,7 +3,7 @@
 import ../fruit/ball { Spot }
 import ../fruit/form { Form, least_scale }
 import ../fruit/melon { Melon }
-import ../fruit/mold { Flesh, reach }
+import ../fruit/mold { Flesh, Mold, reach }
 import ../fruit/vector { Vector }
 import ../knife { Knife, Plane }
 import ./color { Color, clear, hex, ramp }
@@ -61,16 +61,26 @@ fn color_along(ray: Ray, melon: Melon, flesh: Flesh, plane: Plane) -> Color {
   lit_skin(melon, ray.at(to_fruit), ray.camera)
 }
 
+const shortest_stride = 0.7
+
+// A pace is a stride's millimeters for each unit of level that's left before the skin.
+const usual_pace = 50.0
+
+// Crescent is bent so far that the usual strides could clear one of its horns.
+table fastest_pace(mold: Mold) -> F64 {
+  :crescent => least_scale(:crescent)
+  else      => usual_pace
+}
+
 // Steps along the ray, in strides that shorten as it nears the skin.
 fn Ray.first_hit(self, form: Form, from: F64, to: F64) -> F64? {
-  // Crescent is bent so far that the usual strides could clear one of its horns.
-  pace = min(form.free_radius(), if form.mold == :crescent { least_scale(:crescent) } else { 50.0 })
+  pace = min(form.free_radius(), fastest_pace(form.mold))
   var last = from, distance = from
   while distance <= to {
     gap = form.level(@at(distance)) - 1.0
     if gap <= 0.0 { return @skin_between(form, last, distance) }
     last = distance
-    distance += max(gap * pace, 0.7)
+    distance += max(gap * pace, shortest_stride)
   }
 
   none
