@@ -42,8 +42,11 @@ fn check_rules(grown: Melon, number: Int) {
   expect (number, runs_into_itself(grown.beads())) == (number, false)
   expect (number, pinned_by_hints(grown)) == (number, whole_trail)
 
-  // The first cut shows the tunnel's mouth, and never the den.
+  // The tunnel winds, so its ends are much nearer each other than it is long.
   path = grown.beads().map(bead => bead.center.point())
+  expect (number, path[0].distance(path[path.size - 1]) < 220.0) == (number, true)
+
+  // The first cut shows the tunnel's mouth, and never the den.
   expect path[1].z.abs() < 2.0 and path[path.size - 1].z.abs() > 11.0
 
   // A click on the ring that marks the mouth pins the first stretch, and the grub is at home.

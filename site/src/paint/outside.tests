@@ -1,6 +1,8 @@
 import random
 import ../fruit/samples { forms, random_offset, random_way }
 
+const mouth_color = hex(0x3a2410)
+
 fn seen_at(point: Vector, melon: Melon, knife: Knife) -> Color {
   camera = camera_for(knife.plane())
   color_along(
@@ -9,18 +11,6 @@ fn seen_at(point: Vector, melon: Melon, knife: Knife) -> Color {
     melon.form.mold.flesh(),
     knife.plane(),
   )
-}
-
-test "the cut face has the slice's own colors" {
-  grown = Melon.ripe(:box, 1)
-  cut = Knife { turn: 20.0, tilt: -10.0 }.pushed_to(15.0)
-  point = cut.plane().point_at(each(-60.0, 0.0, 45.0), each(-30.0, 70.0))
-  expect seen_at(point, grown, cut) == color_at(grown, grown.form.mold.flesh(), Spot.near(point))
-}
-
-test "the cut face goes right out to the skin" {
-  (grown, edge) = (Melon.ripe(:box, 1), Vector { x: 88.8 })
-  expect seen_at(edge, grown, Knife {}) == color_at(grown, grown.form.mold.flesh(), Spot.near(edge))
 }
 
 test "in every mold, and at any angle, all of the cut face has the slice's colors" {
@@ -65,7 +55,7 @@ test "at any angle, all that's solid beside the cut face is skin, or the hole in
     on_blade = point.minus(sight.times(plane.locate(point).z / sight.dot(plane.normal)))
     if grown.form.level(on_blade) <= 1.0 { continue }
     seen = seen_at(point, grown, cut)
-    expect seen.opacity < 1.0 or seen.green > seen.red or seen == hex(0x3a2410)
+    expect seen.opacity < 1.0 or seen.green > seen.red or seen == mouth_color
   }
 }
 
@@ -79,8 +69,6 @@ test "only the glass is left when the knife has gone right through" {
   seen = seen_at(Vector {}, Melon.ripe(:box, 1), Knife {}.pushed_to(92.0))
   expect 0.0 < seen.opacity < 0.5
 }
-
-const mouth_color = hex(0x3a2410)
 
 // Where a line of sight first meets what the knife has left of the fruit, found in tiny steps.
 fn first_fruit(point: Vector, form: Form, cut: Plane) -> Vector? {
