@@ -1,6 +1,6 @@
-// All the ways in which Mine grows differently from the seven fixed molds. It has to grow quickly in
-// any shape, however cramped, so its grub turns more sharply and feels its way more cheaply, and its
-// seeds make room for the rind. Doing any of that in the other molds would change their melons.
+// All the ways in which Mine grows differently from the seven fixed molds. It has to grow quickly
+// in any shape, however cramped. So its grub turns more sharply and feels its way more cheaply, and
+// its seeds make room for the rind. Doing any of that in the other molds would change their melons.
 import ./mold { Mold }
 
 // How the grub tells whether there's room for its next bite. estimates.stet has both ways.
